@@ -1,0 +1,45 @@
+// What a day asks of the player: which cats are in the box, and when each should nap or eat.
+import ./arrow { Angle, State, turned }
+import ./clock { Tick }
+
+pub const points_per_appointment = 100
+
+pub table Activity | label: Str  | wants: State {
+  nap              | "Nap"       | :asleep
+  breakfast        | "Breakfast" | :awake
+  lunch            | "Lunch"     | :awake
+  dinner           | "Dinner"    | :awake
+}
+
+// It includes the tick `from`, and ends just before `to`.
+pub data Appointment { activity: Activity, from: Tick, to: Tick } where from < to
+
+pub fn Appointment.length(self) -> Size { @to - @from }
+
+pub fn Appointment.covers(self, tick: Tick) -> Bool { @from <= tick < @to }
+
+// How far an arrow turns in a tick, in tenths of a degree. At 6, it turns over in an hour.
+pub type Rate = Int where 1 <= it <= 6
+
+pub type Coat = ginger | smoke | cream
+
+pub data Cat { name: Text, coat: Coat, rate: Rate, schedule: List<Appointment> }
+
+// Where the arrow points once the cat has been left alone for `ticks` since it was seen in `state`.
+pub fn Cat.angle_after(self, state: State, ticks: Size) -> Angle {
+  turned(state.angle, @rate * ticks)
+}
+
+// Every cat is asleep when the day opens.
+pub data Level {
+  title: Text,
+  tip: Text,
+  opens: Tick,
+  closes: Tick,
+  allowance: Size,
+  cats: List<Cat>,
+} where opens < closes
+
+pub fn Level.most_points(self) -> Int {
+  points_per_appointment * @cats.sum(cat => cat.schedule.size)
+}
