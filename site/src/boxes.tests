@@ -1,0 +1,20 @@
+import ./planner { Planner }
+
+test "each cat's appointments are in order, apart, and within the day" {
+  for level in all {
+    for cat in level.cats {
+      var free_from = level.opens
+      for appointment in cat.schedule {
+        expect free_from <= appointment.from and appointment.to <= level.closes
+        free_from = appointment.to
+      }
+    }
+  }
+}
+
+test "in every box, peeking well is worth at least a third of the points" {
+  level = all[each(0..all.size)]
+  planner = Planner(level)
+  gain = planner.opening(level.allowance).worth - planner.opening(0).worth
+  expect gain > F64(level.most_points()) / 3.0
+}
