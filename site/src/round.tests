@@ -1,0 +1,90 @@
+import random
+import ./arrow { State }
+import ./boxes
+import ./clock { at, ticks_per_hour }
+import ./samples { two_cats }
+
+fn Round.finish(edit self) { @advance(@day.level.closes) }
+
+test "a day with no peeks has no luck" {
+  var round = Round(two_cats(3))
+  round.finish()
+  card = round.scorecard()
+  expect (card.score, card.earned, card.luck) == (241, 241, 0)
+}
+
+// With no peeks to follow, a peek's luck is simply the score less the average of what it might
+// have been. At 12:30 the slow cat is awake with a chance of 7%, and the quick one with 50%.
+test "a last peek earns the same however it falls" {
+  var start = Round(two_cats(1))
+  start.advance(ticks_per_hour / 2)
+  var average = 0.0, cards = List<Scorecard>()
+  for (rolls, likelihood) in [
+    ([0, 0], 0.035),
+    ([0, 99], 0.035),
+    ([99, 0], 0.465),
+    ([99, 99], 0.465),
+  ] {
+    var round = copy start
+    expect round.peek([rolls[0], rolls[1]])
+    round.finish()
+    average += likelihood * F64(round.scorecard().score)
+    cards.push(round.scorecard())
+  }
+
+  expect cards.any(card => card.luck > 20) and cards.any(card => card.luck < -20)
+  for card in cards { expect F64(card.earned).is_near(average, 1.5) }
+}
+
+// The average luck over every way that the rest of the day can fall, for a player whose next wait
+// depends on what the latest peek found.
+fn average_luck(round: Round, waits: [u8; 2]) -> F64 {
+  if not round.day.can_peek() { return luck.in_points(round.lucks.sum()) }
+  var total = 0.0
+  for (slow, slow_roll) in [(State.awake, 0), (State.asleep, 99)] {
+    for (quick, quick_roll) in [(State.awake, 0), (State.asleep, 99)] {
+      var next = copy round
+      expect next.peek([slow_roll, quick_roll])
+      next.advance(waits[Int(quick)])
+      chance = round.day.chance(0, slow) * round.day.chance(1, quick)
+      total += F64(chance) / 10_000.0 * average_luck(next, waits)
+    }
+  }
+
+  total
+}
+
+test "no way of playing can expect any luck" {
+  var round = Round(two_cats(3))
+  round.advance(each(1, 77, 310))
+  expect average_luck(round, [each(0, 40, 133), each(9, 201)]).is_near(0.0, 0.000001)
+}
+
+// Each appointment is rounded to a whole point, and so are the luck and the benchmark.
+test "Erwin's score varies with the dice, but what he earns doesn't" {
+  set_time_limit(120s)
+  level = boxes.all[each(0..boxes.all.size)]
+  rounding = level.cats.sum(cat => cat.schedule.size) / 2 + 1
+  var round = Round(level), dice = random.new(7), scores = Set<Int>()
+  for _ in 0..12 {
+    round.restart()
+    while round.erwins_next_peek() is some(tick) {
+      round.advance(tick - round.day.now)
+      expect round.peek(level.cats.map(_ => dice.below(100)))
+    }
+
+    round.finish()
+    scores.add(round.scorecard().score)
+    expect (round.scorecard().earned - round.benchmarks.erwin).abs() <= rounding
+  }
+
+  expect scores.size > 1
+}
+
+test "starting again forgets the peeks and their luck" {
+  var round = Round(two_cats(3))
+  round.advance(150)
+  expect round.peek([0, 0])
+  round.restart()
+  expect (round.day.now, round.day.peeks_left(), round.scorecard().luck) == (at(12), 3, 0)
+}
