@@ -1,4 +1,3 @@
-import ./clock { at }
 import ./day { Day }
 import ./samples { two_cats }
 

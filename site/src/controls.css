@@ -1,0 +1,28 @@
+.controls { display: grid; grid-template-columns: 1fr auto 1fr; gap: 10px 20px; align-items: center }
+
+.big {
+  width: 260px;
+  height: 54px;
+  border-radius: 99px;
+  font-size: 1.2rem;
+  font-weight: 700;
+  touch-action: none;
+  user-select: none;
+}
+
+.big[aria-disabled="true"] { opacity: 0.4; cursor: not-allowed }
+
+.allowance p { font-weight: 600 }
+.pips { display: flex; flex-wrap: wrap; gap: 5px; margin-top: 4px }
+
+/* Each peek is a small eye, which shuts once it's spent. */
+.pips span {
+  width: 13px;
+  height: 13px;
+  border-radius: 80% 0;
+  background: radial-gradient(circle, var(--night) 2.5px, var(--ink) 3px);
+  transform: rotate(45deg);
+  transition: transform 150ms;
+}
+
+.pips .spent { background: var(--line); transform: scaleY(0.3) rotate(45deg) }

@@ -1,0 +1,64 @@
+// The room, where each cat has its box and its dial.
+import ./arrow { State }
+import ./cat_box { CatBox }
+import ./clock { time_text }
+import ./day { Day }
+import ./dial { Dial }
+import ./game
+import ./level { Cat }
+
+pub view Stage() {
+  <div
+    class="stage cats-{game.day.level.cats.size}"
+    class.pressable={game.can_peek}
+    on.pointerdown={if event.button == 0 { game.peek() }}
+  >
+    for index, cat in game.day.level.cats key index {
+      <Station day={game.day} index={index} cat={cat}/>
+    }
+  </div>
+}
+
+view Station(day: Day, index: Size, cat: Cat) {
+  live awake_chance = day.chance(index, :awake)
+  live last_found = day.peeks.last().map(peek => peek.sightings[index].found)
+
+  <section class="station" aria-label={cat.name}>
+    <header>
+      <h3>{cat.name}</h3>
+      <Duty cat={cat} day={day}/>
+    </header>
+    <div class="box">
+      <CatBox coat={cat.coat} awake_chance={@awake_chance} peek_count={day.peeks.size}/>
+    </div>
+    <div class="dial">
+      <Chance state={:awake} percent={@awake_chance}/>
+      <Dial
+        angle={day.angle(index)}
+        awake_chance={@awake_chance}
+        last_found={@last_found}
+        peek_count={day.peeks.size}
+      />
+      <Chance state={:asleep} percent={day.chance(index, :asleep)}/>
+    </div>
+  </section>
+}
+
+view Chance(state: State, percent: Int) {
+  <p class="chance {state.name}"><b>"{percent}%"</b>" {state.name}"</p>
+}
+
+// What the schedule wants of this cat now, or else next.
+view Duty(cat: Cat, day: Day) {
+  match cat.schedule.first_where(appointment => day.now < appointment.to) {
+    some(due) if due.covers(day.now) => {
+      <p class="duty due {due.activity.wants.name}">
+        "{due.activity.label} until {time_text(due.to)}"
+      </p>
+    }
+    some(next) => <p class="duty {next.activity.wants.name}">
+      "{next.activity.label} at {time_text(next.from)}"
+    </p>
+    none => <p class="duty">"Done for today"</p>
+  }
+}
