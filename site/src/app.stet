@@ -2,12 +2,14 @@
 import ./controls { Controls }
 import ./game
 import ./stage { Stage }
+import ./timeline { Timeline }
 
 view Page() {
   <main class="dark">
     <h1>"A Watched Cat"</h1>
     <p>{game.day.level.tip}</p>
     <Stage/>
+    <Timeline day={game.day}/>
     <Controls/>
   </main>
 }

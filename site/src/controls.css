@@ -13,7 +13,7 @@
 .big[aria-disabled="true"] { opacity: 0.4; cursor: not-allowed }
 
 .allowance p { font-weight: 600 }
-.pips { display: flex; flex-wrap: wrap; gap: 5px; margin-top: 4px }
+.pips { display: flex; flex-wrap: wrap; gap: 4px 9px; margin: 4px 3px 0 }
 
 /* Each peek is a small eye, which shuts once it's spent. */
 .pips span {
