@@ -3,12 +3,14 @@ import ./reading { arrow_degrees, attribute_of, awake_percent, number_in, peeks_
 
 with test_tabs
 
-test "nothing moves, and no peek is spent, until the day starts" {
+test "nothing moves until the day starts, and starting it from the stage spends no peek" {
   tab = open_tab("/")
-  tab.click(css(".stage"))
   wait(2s)
   expect tab.texts(css(".chance")) == ["0% awake", "100% asleep"]
   expect arrow_degrees(tab, "Mochi") == 0.0 and peeks_left(tab) == 14.0
+  tab.click(css(".stage"))
+  wait(1s)
+  expect arrow_degrees(tab, "Mochi") > 0.0 and peeks_left(tab) == 14.0
 }
 
 // Mochi turns 20° a second, and sin²(30°) is a quarter.

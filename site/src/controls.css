@@ -26,3 +26,6 @@
 }
 
 .pips .spent { background: var(--line); transform: scaleY(0.3) rotate(45deg) }
+
+.pace { display: flex; justify-content: end; align-items: center; gap: 8px }
+.pause { width: 7.5em }

@@ -1,11 +1,12 @@
 // The big button, and the peeks that are left.
 import icons { Icon }
-import ./game
+import ./game { Speed }
 
 pub view Controls() {
   <div class="controls">
     <Allowance left={game.day.peeks_left()} total={game.day.level.allowance}/>
     <PeekButton/>
+    <Pace/>
   </div>
 }
 
@@ -22,6 +23,8 @@ view Allowance(left: Size, total: Size) {
 // comes up. A click with no count comes from a keyboard or a screen reader, which send nothing
 // else.
 view PeekButton() {
+  live label = if game.day.peeks_left() == 0 { "No peeks left" } else { "Peek" }
+
   if game.phase == :ready {
     <button class="primary big" autofocus on.click={game.start()}>
       <Icon name={icons.play}/>"Start the day"
@@ -34,7 +37,34 @@ view PeekButton() {
       on.pointerdown={if event.button == 0 { game.peek() }}
       on.click={if event.click_count == 0 { game.peek() }}
     >
-      <Icon name={icons.eye}/>"Peek"
+      <Icon name={icons.eye}/>{@label}
     </button>
   }
+}
+
+view Pace() {
+  live is_paused = game.phase == :paused
+
+  <div class="pace">
+    <div class="segmented" role="group" aria-label="Speed">
+      for speed in Speed.all {
+        <button aria-pressed={speed == game.speed} on.click={game.set_speed(speed)}>
+          {speed.label}
+        </button>
+      }
+    </div>
+    <button class="pause" disabled={not game.is_under_way} on.click={game.toggle_pause()}>
+      <Icon name={if @is_paused { icons.play } else { icons.pause }}/>
+      if @is_paused { "Resume" } else { "Pause" }
+    </button>
+    <button
+      class="icon"
+      aria-label="Start over"
+      title="Start over"
+      disabled={game.phase == :ready}
+      on.click={game.reset()}
+    >
+      <Icon name={icons.rotate_ccw}/>
+    </button>
+  </div>
 }

@@ -3,29 +3,51 @@ import ./arrow { Roll }
 import ./boxes
 import ./round { Round }
 
-const ticks_per_millisecond = 0.1
-
 // A hidden or busy tab misses frames. The day waits for it, since catching up would be a jump.
 const longest_frame_ms = 50.0
 
-pub type Phase = ready | running | over
+// The second half of a double click that starts the day would otherwise waste a peek.
+const settling_time = 400ms
 
-pub var round = Round(boxes.all[0])
-var has_started = false
+pub type Phase = ready | running | paused | over
 
-pub live day = @round.day
-
-pub live phase: Phase = if @day.is_over() {
-  :over
-} else if @has_started {
-  :running
-} else {
-  :ready
+pub table Speed | label: Str | ticks_per_second: F64 {
+  slow          | "½×"       | 50.0
+  normal        | "1×"       | 100.0
+  fast          | "2×"       | 200.0
 }
 
-pub live can_peek = @has_started and @day.can_peek()
+pub var round = Round(boxes.all[0])
+pub var speed = Speed.normal
+var chosen_phase = Phase.ready
 
-pub fn start() { @has_started = true }
+pub live day = @round.day
+pub live phase = if @day.is_over() { Phase.over } else { @chosen_phase }
+pub live is_under_way = @phase is :running | :paused
+pub live can_peek = @is_under_way and @day.can_peek() and not start.running
+
+pub action start() {
+  restart if running
+
+  @round.restart()
+  @chosen_phase = :running
+  await sleep(settling_time)
+}
+
+pub fn reset() {
+  @round.restart()
+  @chosen_phase = :ready
+}
+
+pub fn pause() {
+  if @phase == :running { @chosen_phase = :paused }
+}
+
+pub fn toggle_pause() {
+  if @phase == :paused { @chosen_phase = :running } else { pause() }
+}
+
+pub fn set_speed(chosen: Speed) { @speed = chosen }
 
 // No time passes here, so the chances are those of the frame that's on the screen.
 pub fn peek() {
@@ -40,9 +62,16 @@ task keep_time {
   var last_frame = await Window.next_frame(), ticks_owed = 0.0
   loop {
     now = await Window.next_frame()
-    ticks_owed += min(now - last_frame, longest_frame_ms) * ticks_per_millisecond
+    ticks_owed += min(now - last_frame, longest_frame_ms) / 1000.0 * @speed.ticks_per_second
     last_frame = now
-    @round.advance(ticks_owed.floor().to_int_clamped(0, 100))
+    @round.advance(ticks_owed.to_int() else panic("a frame's length is a number"))
     ticks_owed -= ticks_owed.floor()
+  }
+}
+
+task pause_when_hidden {
+  loop {
+    await Window.wait_for(["visibilitychange"])
+    if not Window.is_visible() { pause() }
   }
 }

@@ -1,0 +1,99 @@
+import test_tabs { BrowserTab, css, open_tab, wait }
+import ./reading { arrow_degrees, awake_percent, peeks_left }
+
+with test_tabs
+
+fn one_second_in() -> BrowserTab {
+  tab = open_tab("/")
+  tab.click("Start the day")
+  wait(1s)
+  tab
+}
+
+test "a double click that starts the day wastes no peek" {
+  tab = open_tab("/")
+  tab.double_click(each("Start the day", css(".stage")))
+  expect tab.is_visible("Peek") and peeks_left(tab) == 14.0
+}
+
+test "Space starts the day, and then peeks wherever the focus is" {
+  tab = open_tab("/")
+  tab.press("space")
+  wait(1s)
+  tab.press("space")
+  expect peeks_left(tab) == 13.0
+  tab.press_in("Pause", "space")
+  expect peeks_left(tab) == 12.0 and tab.is_visible("Pause")
+}
+
+test "a key that's held down peeks once" {
+  key = each("space", "enter")
+  tab = one_second_in()
+  tab.key_down(key)
+  for _ in 0..5 { tab.key_repeat(key) }
+  tab.key_up(key)
+  expect peeks_left(tab) == 13.0
+}
+
+test "a pause holds the arrow, and it goes on from the same place" {
+  tab = one_second_in()
+  tab.click("Pause")
+  held = arrow_degrees(tab, "Mochi")
+  wait(5s)
+  expect arrow_degrees(tab, "Mochi") == held
+  tab.press("p")
+  wait(1s)
+  expect arrow_degrees(tab, "Mochi").is_near(held + 20.0, 1.0)
+}
+
+test "a paused day can be peeked at, and stays paused" {
+  tab = one_second_in()
+  tab.click("Pause")
+  tab.click("Peek")
+  wait(1s)
+  expect peeks_left(tab) == 13.0 and [0.0, 180.0].has(arrow_degrees(tab, "Mochi"))
+}
+
+test "hiding the tab pauses the day" {
+  tab = one_second_in()
+  before = arrow_degrees(tab, "Mochi")
+  tab.hide()
+  wait(1m)
+  tab.show()
+  wait(1s)
+  expect tab.is_visible("Resume") and arrow_degrees(tab, "Mochi").is_near(before, 1.0)
+}
+
+test "a speed scales the rate, and choosing one doesn't move the arrow" {
+  (label, degrees_a_second) = each(("½×", 10.0), ("2×", 40.0))
+  tab = one_second_in()
+  before = arrow_degrees(tab, "Mochi")
+  tab.click(label)
+  expect arrow_degrees(tab, "Mochi").is_near(before, 1.0)
+  wait(1s)
+  expect arrow_degrees(tab, "Mochi").is_near(before + degrees_a_second, 1.0)
+}
+
+// The longest frame is a twentieth of a second, in which Mochi turns one degree.
+test "an unwatched arrow never jumps, even when frames are scarce" {
+  tab = one_second_in()
+  tab.set_frame_rate(each(2, 60))
+  var before = arrow_degrees(tab, "Mochi")
+  for _ in 0..200 {
+    wait(16ms)
+    now = arrow_degrees(tab, "Mochi")
+    expect 0.0 <= now - before <= 1.001
+    before = now
+  }
+
+  expect before > 22.0
+}
+
+test "starting over gives back the peeks and the morning" {
+  tab = one_second_in()
+  tab.click("Peek")
+  if each(true, false) { tab.click("Start over") } else { tab.press("r") }
+  wait(1s)
+  expect peeks_left(tab) == 14.0 and awake_percent(tab, "Mochi") == 0.0
+  expect tab.texts(css("time")) == ["12:00"] and tab.is_focused("Start the day")
+}

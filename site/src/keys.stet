@@ -1,0 +1,31 @@
+// The keyboard's shortcuts.
+import widgets/shortcuts { Command }
+import ./game
+
+pub type Shortcut = peek | pause | reset
+
+pub const commands: List<Command<Shortcut>> = [
+  Command { id: :peek, label: "Peek", keys: "space" },
+  Command { id: :pause, label: "Pause or resume", keys: "p" },
+  Command { id: :reset, label: "Start over", keys: "r" },
+]
+
+var listener = shortcuts.Listener()
+
+// During a day, Space peeks wherever the focus is. At other times it's left to the focused button.
+live usable = commands.filter(command => command.id != :peek or game.is_under_way)
+
+pub fn press(event: KeyEvent) {
+  // A key that's held down would spend every peek in a second.
+  if event.repeat {
+    if event.key is " " | "Enter" { event.prevent_default() }
+    return
+  }
+
+  shortcut = @listener.press(event, @usable) else return
+  match shortcut {
+    :peek => game.peek()
+    :pause => game.toggle_pause()
+    :reset => game.reset()
+  }
+}
