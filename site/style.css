@@ -1,6 +1,6 @@
 @import "stet/look";
 
-@palette { color: #ffc15e; gray: cool }
+@palette { color: #6d5fd8 }
 
 /* Amber always means awake, and blue always means asleep. */
 :root {
@@ -13,6 +13,7 @@
   --line: #3b3768;
   --ink: #f4f0ff;
   --faint-ink: #b4aed6;
+  --stage-height: 306px;
   --radius: 12px;
   --font-heading: "Iowan Old Style", "Palatino Linotype", Palatino, Georgia, serif;
 }
@@ -23,6 +24,9 @@
   --foreground: var(--ink);
   --card: var(--panel);
   --popover: var(--panel);
+  --primary: var(--awake);
+  --primary-foreground: var(--night);
+  --secondary: #37326a;
   --muted: #2b2752;
   --accent: #2f2b5a;
   --muted-foreground: var(--faint-ink);
@@ -42,6 +46,7 @@ main {
   font-variant-numeric: tabular-nums;
 }
 
+h2, h3 { font-family: var(--font-heading) }
 h1, h2, h3, p, dl, dd { margin: 0 }
 
 @media (max-width: 700px) {

@@ -1,16 +1,19 @@
 // A Watched Cat: peek at a quantum cat to hold it still, and look away to let it change.
+import ./briefing { Briefing }
 import ./controls { Controls }
 import ./game
 import ./keys
+import ./notebook { Notebook }
+import ./report { Report }
 import ./stage { Stage }
 import ./timeline { Timeline }
 
 view Page() {
   <main class="dark" on.keydown={keys.press(event)}>
     <h1>"A Watched Cat"</h1>
-    <p>{game.day.level.tip}</p>
-    <Stage/>
+    <Briefing round={game.round}/>
+    if game.phase == :over { <Report round={game.round}/> } else { <Stage/> }
     <Timeline day={game.day}/>
-    <Controls/>
+    if game.phase == :over { <Notebook round={game.round}/> } else { <Controls/> }
   </main>
 }

@@ -1,5 +1,5 @@
 // Ways for page tests to read the page back.
-import test_tabs { BrowserTab, css }
+import test_tabs { BrowserTab, css, open_tab }
 
 // The number that a text begins with, after any sign, as in "37% awake" or "−12".
 pub fn number_in(text: Str) -> F64 {
@@ -22,3 +22,12 @@ pub fn awake_percent(tab: BrowserTab, cat: Str) -> F64 {
 }
 
 pub fn peeks_left(tab: BrowserTab) -> F64 { number_in(tab.texts(css(".allowance p"))[0]) }
+
+// Twenty frames a second is the fewest at which the day keeps its pace, and so the quickest to
+// test.
+pub fn start_day() -> BrowserTab {
+  tab = open_tab("/")
+  tab.set_frame_rate(20)
+  tab.click("Start the day")
+  tab
+}

@@ -3,11 +3,12 @@
   justify-content: space-evenly;
   align-items: end;
   gap: 20px;
-  min-height: 300px;
-  padding: 14px 20px 12px;
+  position: relative;
+  min-height: var(--stage-height);
+  padding: 10px 20px 16px;
   border-radius: 18px;
   background:
-    linear-gradient(to top, #171431 30px, #4a4280 30px, transparent 32px),
+    linear-gradient(to top, #1d1a3c 34px, #4a4280 34px, transparent 36px),
     radial-gradient(ellipse at 50% 0, #453a7d, #262150 75%);
   user-select: none;
   -webkit-tap-highlight-color: transparent;
@@ -15,6 +16,9 @@
 
 /* A finger on the stage is a peek, so it mustn't also begin a scroll or a zoom. */
 .pressable { cursor: pointer; touch-action: none }
+
+.latest { position: absolute; inset: auto 8px 5px; color: var(--faint-ink); font-size: 0.85rem; text-align: center }
+.latest b { color: var(--luck) }
 
 .station {
   display: grid;

@@ -6,6 +6,9 @@ import ./day { Day }
 import ./dial { Dial }
 import ./game
 import ./level { Cat }
+import ./luck
+import ./round { Round }
+import ./wording
 
 pub view Stage() {
   <div
@@ -17,7 +20,19 @@ pub view Stage() {
     for index, cat in game.day.level.cats key index {
       <Station day={game.day} index={index} cat={cat}/>
     }
+    <LatestPeek round={game.round}/>
   </div>
+}
+
+view LatestPeek(round: Round) {
+  <p class="latest" role="status">
+    if round.day.peeks.last() is some(peek) and round.lucks.last() is some(its_luck) {
+      "{time_text(peek.at)} · {wording.findings(round.day.level, peek)} · "
+      <b>"luck {wording.signed(luck.in_points(its_luck), places: 1)}"</b>
+    } else {
+      "A peek snaps each arrow straight up or straight down, with the chances shown."
+    }
+  </p>
 }
 
 view Station(day: Day, index: Size, cat: Cat) {

@@ -1,0 +1,49 @@
+// Every peek of the day, with what it found and how lucky that was.
+import fields
+import extra/data_table
+import ./clock { time_text }
+import ./luck
+import ./round { Round }
+import ./wording
+
+data Entry { number: Int, time: Int, found: Text, luck: F64 }
+Entry is fields.Fields
+
+fn entries(round: Round) -> List<Entry> {
+  List.filled_by(round.day.peeks.size, index => {
+    peek = round.day.peeks[index]
+    found = wording.findings(round.day.level, peek)
+    Entry { number: index + 1, time: peek.at, found, luck: luck.in_points(round.lucks[index]) }
+  })
+}
+
+pub view Notebook(round: Round) {
+  live columns = [
+    data_table.column("number", "Peek"),
+    data_table.column("time", "Time"),
+    data_table.column("found", "Found", sortable: false),
+    data_table.column("luck", "Luck", numeric: true),
+  ]
+  live table = data_table.table(entries(round), entry => "{entry.number}", @columns)
+
+  <section class="notebook">
+    <h2>"Lab notebook"</h2>
+    <p class="muted">
+      "A peek's luck is how much better or worse its answer left your day than its chances promised, going by what Erwin could make of the rest."
+    </p>
+    <data_table.Table
+      table={@table}
+      label="Peeks"
+      cards={false}
+      empty="You never peeked, so nothing was left to chance."
+    >
+      view cell(entry, field) {
+        match field {
+          "time" => "{time_text(entry.time)}"
+          "luck" => <span class="luck">{wording.signed(entry.luck, places: 1)}</span>
+          else => "{@table.cell_text(entry, field)}"
+        }
+      }
+    </data_table.Table>
+  </section>
+}

@@ -1,0 +1,45 @@
+.report {
+  display: grid;
+  grid-template-columns: 2fr 3fr;
+  gap: 16px 48px;
+  align-items: center;
+  min-height: var(--stage-height);
+  padding: 20px 40px;
+  border-radius: 18px;
+  outline: none;
+  background: radial-gradient(ellipse at 50% 0, #3a316d, #262150 75%);
+}
+
+.summary { display: grid; gap: 12px; justify-items: start }
+.summary > :global(.stars) { font-size: 40px }
+h2 { font-size: 1.9rem; line-height: 1.15 }
+
+dl { display: grid; grid-template-columns: repeat(3, 1fr); text-align: center }
+dl > div { position: relative; display: flex; flex-direction: column-reverse }
+dd { font-size: 3.2rem; font-weight: 700; line-height: 1.1 }
+dt { color: inherit }
+.earned { color: var(--earned) }
+.luck { color: var(--luck) }
+.score dd::before { content: "="; position: absolute; left: 0; transform: translateX(-50%); color: var(--faint-ink); font-weight: 400 }
+
+.ruler { position: relative; margin-top: 20px; padding: 44px 0 38px; font-size: 0.8rem }
+.track { position: relative; height: 30px; border-radius: 6px; overflow: hidden; background: var(--night) }
+.track > div { position: absolute; inset-block: 0 }
+.earned-bar { background: var(--earned) }
+.track > .luck-bar { inset-block: 8px; background: var(--luck) }
+.track > .lost { background: repeating-linear-gradient(135deg, var(--luck) 0 4px, var(--night) 4px 7px) }
+
+.benchmark { position: absolute; z-index: 1; bottom: 38px; padding: 0 6px; white-space: nowrap }
+.idle { top: 22px; border-left: 1px solid }
+.erwin { top: 2px; border-right: 1px solid }
+
+.star-mark { position: absolute; bottom: 0; display: grid; transform: translateX(-50%); color: var(--faint-ink); line-height: 1.3; text-align: center }
+.reached { color: var(--earned) }
+
+@media (prefers-reduced-motion: no-preference) {
+  .earned-bar { animation: fill 700ms ease-out }
+  .luck-bar { animation: appear 400ms 700ms backwards }
+}
+
+@keyframes fill { from { width: 0 } }
+@keyframes appear { from { opacity: 0 } }

@@ -1,0 +1,69 @@
+// The end of the day: the score, split into what was earned and what was luck.
+import ./game
+import ./round { Round }
+import ./scorecard { Benchmarks, Scorecard }
+import ./stars { StarRow }
+import ./wording { signed }
+
+// The report takes the focus itself, so that one Space too many doesn't press Play again.
+pub view Report(round: Round) {
+  live card = round.scorecard()
+  live stars = round.benchmarks.stars_for(@card.earned)
+
+  <section
+    class="report"
+    aria-label="The day's report"
+    tabindex="-1"
+    autofocus
+    on.keydown.space={if event.target_is_self { event.prevent_default() }}
+  >
+    <div class="summary">
+      <StarRow stars={@stars}/>
+      <h2>{wording.verdict(@card, @stars, round.day.level)}</h2>
+      <p class="muted">"Stars go by the odds that you earned, with luck taken out."</p>
+      <div class="row">
+        <button on.click={game.reset()}>"Play again"</button>
+      </div>
+    </div>
+    <div class="figures">
+      <dl>
+        <div class="earned"><dt>"Odds earned"</dt><dd>{@card.earned}</dd></div>
+        <div class="luck"><dt>"Luck"</dt><dd>{signed(F64(@card.luck))}</dd></div>
+        <div class="score">
+          <dt>"Score, of {round.day.level.most_points()}"</dt><dd>{@card.score}</dd>
+        </div>
+      </dl>
+      <Ruler card={@card} benchmarks={round.benchmarks} most={round.day.level.most_points()}/>
+    </div>
+  </section>
+}
+
+// The earned points are a bar from zero, and luck carries the end of it to the score.
+view Ruler(card: Scorecard, benchmarks: Benchmarks, most: Int) {
+  fn along(points: Int) -> F64 { 100.0 * F64(points.clamp(0, most)) / F64(most) }
+
+  live luck_from = along(min(card.earned, card.score))
+
+  <div class="ruler">
+    <p class="benchmark idle" style.left="{along(benchmarks.idle)}%">
+      "Never peeking: {benchmarks.idle}"
+    </p>
+    <p class="benchmark erwin" style.right="{100.0 - along(benchmarks.erwin)}%">
+      "Erwin, the expert: {benchmarks.erwin}"
+    </p>
+    <div class="track">
+      <div class="earned-bar" style.width="{along(card.earned)}%"></div>
+      <div
+        class="luck-bar"
+        class.lost={card.luck < 0}
+        style.left="{@luck_from}%"
+        style.width="{along(max(card.earned, card.score)) - @luck_from}%"
+      ></div>
+    </div>
+    for index, mark in benchmarks.star_marks() key index {
+      <p class="star-mark" class.reached={card.earned >= mark} style.left="{along(mark)}%">
+        "★" <span>{mark}</span>
+      </p>
+    }
+  </div>
+}

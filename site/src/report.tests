@@ -1,0 +1,102 @@
+import test_tabs { BrowserTab, css, role, wait }
+import ./reading { awake_percent, number_in, start_day }
+
+with test_tabs
+
+// The earned points, the luck and the score.
+fn figures(tab: BrowserTab) -> List<F64> {
+  tab.texts(css(".report dd")).map(text => number_in(text))
+}
+
+test "a day with no peeks scores what never peeking does, with no luck and no stars" {
+  tab = start_day()
+  wait(22s)
+  expect figures(tab) == [52.0, 0.0, 52.0]
+  expect tab.texts(css(".tally dd")) == ["52 / 200", "0"]
+  expect tab.texts(css(".benchmark")) == ["Never peeking: 52", "Erwin, the expert: 190"]
+  expect tab.texts(css(".star-mark span")) == ["101", "142", "177"]
+  expect tab.name_of(css(".report .stars")) == "0 of 3 stars"
+  expect tab.is_visible("You never peeked, so nothing was left to chance.")
+}
+
+// At 16:30 the chances are even. Left alone after that, Mochi averages 50 at dinner either way, on
+// top of the nap's 50. But an awake cat could have been held awake for about 96, so finding her
+// awake is worth 23 more than the average, whether or not the player makes use of it.
+test "luck is what an answer made possible, even if that's then wasted" {
+  tab = start_day()
+  wait(13_550ms)
+  tab.click("Peek")
+  expected_luck = if awake_percent(tab, "Mochi") == 100.0 { 23.0 } else { -23.0 }
+  wait(9s)
+  [_, luck, score] = figures(tab) else panic("a report has three figures")
+  expect luck.is_near(expected_luck, 1.0) and score.is_near(100.0, 1.0)
+}
+
+// At 17:30 Mochi is awake with a chance of 7%. Dinner then averages 91 if she's found awake, and 9
+// if not, so the peek can expect 15, after the nap's 50. Erwin would make more of either answer
+// with peeks to spare, so this one is the last.
+test "a gamble earns its average, and the rest of the score is luck" {
+  tab = start_day()
+  tab.click("Pause")
+  wait(1s)
+  for _ in 0..13 { tab.click("Peek") }
+  tab.click("Resume")
+  wait(16_500ms)
+  tab.click("Peek")
+  expect tab.texts(css(".latest"))[0].starts_with("17:30")
+  score = if awake_percent(tab, "Mochi") == 100.0 { 141.0 } else { 59.0 }
+  wait(6s)
+  [earned, luck, shown] = figures(tab) else panic("a report has three figures")
+  expect earned.is_near(65.0, 1.0) and shown.is_near(score, 1.0) and earned + luck == shown
+}
+
+test "the notebook has each peek as it was displayed, and its luck adds up to the day's" {
+  tab = start_day()
+  var rows = List<Text>()
+  for number in 1..=5 {
+    wait(2500ms)
+    tab.click("Pause")
+    (time, before) = (tab.texts(css("time"))[0], awake_percent(tab, "Mochi"))
+    tab.click("Peek")
+    (found, chance) = if awake_percent(tab, "Mochi") == 100.0 {
+      ("awake", before)
+    } else {
+      ("asleep", 100.0 - before)
+    }
+
+    finding = "Mochi {found} ({chance.to_fixed(0)}% chance)"
+    luck = tab.texts(css(".latest b"))[0].replace("luck ", "")
+    expect tab.texts(css(".latest")) == ["{time} · {finding} · luck {luck}"]
+    rows.push("{number} {time} {finding} {luck}")
+    tab.click("Resume")
+  }
+
+  wait(10s)
+  expect tab.texts(css("tbody tr")) == rows
+  expect tab.texts(css("td .luck")).sum(text => number_in(text)).is_near(figures(tab)[1], 0.75)
+  expect tab.texts(css(".booking b")).sum(text => number_in(text)) == figures(tab)[2]
+}
+
+test "the ruler's bars are as long as the figures" {
+  tab = start_day()
+  tab.set_reduced_motion(true)
+  wait(3s)
+  tab.click("Peek")
+  wait(19s)
+  [earned, luck, score] = figures(tab) else panic("a report has three figures")
+  track = tab.bounding_box(css(".track"))
+  luck_bar = tab.bounding_box(css(".luck-bar"))
+  pixels = track.width / 200.0
+  expect tab.bounding_box(css(".earned-bar")).width.is_near(earned * pixels, 1.0)
+  expect luck_bar.x.is_near(track.x + min(earned, score) * pixels, 1.0)
+  expect luck_bar.width.is_near(luck.abs() * pixels, 1.0)
+}
+
+test "a late Space doesn't dismiss the report, but Play again does" {
+  tab = start_day()
+  wait(22s)
+  tab.press("space")
+  expect tab.is_focused(role(:region, "The day's report"))
+  tab.click("Play again")
+  expect tab.is_focused("Start the day") and tab.texts(css(".tally dd")) == ["0 / 200", "0"]
+}

@@ -1,0 +1,44 @@
+// The sentences and figures that the page says about a day.
+import ./day { Peek }
+import ./level { Level }
+import ./scorecard { Scorecard, Stars }
+
+// Gives "+2.5" or "−2.5", and no sign for something that rounds to zero.
+pub fn signed(points: F64, places: Int = 0) -> Text {
+  digits = points.abs().to_fixed(places)
+  if digits.to_float() == some(0.0) { return digits }
+  if points > 0.0 { "+{digits}" } else { "−{digits}" }
+}
+
+// What a peek found, and the chance that each answer had.
+pub fn findings(level: Level, peek: Peek) -> Text {
+  List
+    .filled_by(level.cats.size, cat => {
+      sighting = peek.sightings[cat]
+      "{level.cats[cat].name} {sighting.found.name} ({sighting.chance()}% chance)"
+    })
+    .join(", ")
+}
+
+type Fortune = unlucky | even | lucky
+
+// Luck is worth a mention once it's a twentieth of the day's points.
+fn fortune(card: Scorecard, level: Level) -> Fortune {
+  if card.luck.abs() * 20 < level.most_points() { return :even }
+  if card.luck > 0 { :lucky } else { :unlucky }
+}
+
+table verdict_for(stars: Stars, dice: Fortune) -> Str {
+  3 | :unlucky => "Superbly watched, and robbed by the dice."
+  3 | _        => "Superbly watched."
+  2 | :unlucky => "Well watched. The dice owe you one."
+  2 | :even    => "Well watched."
+  2 | :lucky   => "Well watched, and the dice helped."
+  _ | :unlucky => "Long odds, and no help from the dice."
+  _ | :even    => "There were better odds to be had."
+  _ | :lucky   => "The dice flattered you."
+}
+
+pub fn verdict(card: Scorecard, stars: Stars, level: Level) -> Text {
+  verdict_for(stars, fortune(card, level))
+}

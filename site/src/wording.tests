@@ -1,0 +1,22 @@
+import ./day { Sighting }
+import ./samples { two_cats }
+
+expect [signed(2.46, places: 1), signed(-2.46), signed(-0.04, places: 1)] == ["+2.5", "−2", "0.0"]
+
+test "a finding gives the chance of the answer that came, and not always that of awake" {
+  sightings: List<Sighting> = [
+    Sighting { awake_chance: 7, found: :asleep },
+    Sighting { awake_chance: 30, found: :awake },
+  ]
+  expect findings(two_cats(1), Peek { at: 0, sightings })
+    == "Slow asleep (93% chance), Quick awake (30% chance)"
+}
+
+test "the verdict mentions luck from a twentieth of the day's 400 points" {
+  verdicts = [-20, 19, 20].map(luck => verdict(Scorecard(300, luck), 2, two_cats(1)))
+  expect verdicts == [
+    "Well watched. The dice owe you one.",
+    "Well watched.",
+    "Well watched, and the dice helped.",
+  ]
+}
