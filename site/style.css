@@ -25,6 +25,8 @@
   --card: var(--panel);
   --popover: var(--panel);
   --primary: var(--awake);
+  --primary-hover: #ffd089;
+  --ring: var(--ink);
   --primary-foreground: var(--night);
   --secondary: #37326a;
   --muted: #2b2752;
@@ -36,19 +38,5 @@
 .awake { --tone: var(--awake) }
 .asleep { --tone: var(--asleep) }
 
-main {
-  display: grid;
-  grid-template-columns: minmax(0, 1fr);
-  gap: 14px;
-  max-width: 1160px;
-  margin: 0 auto;
-  padding: 14px 20px 28px;
-  font-variant-numeric: tabular-nums;
-}
-
-h2, h3 { font-family: var(--font-heading) }
 h1, h2, h3, p, dl, dd { margin: 0 }
-
-@media (max-width: 700px) {
-  main { gap: 10px; padding: 10px 10px 20px }
-}
+h2, h3 { font-family: var(--font-heading) }

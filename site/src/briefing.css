@@ -2,7 +2,7 @@
 h2 { font-size: 1.3rem }
 
 .tally { display: flex; flex: none; text-align: right }
-.tally > div { min-width: 4.2em }
+.tally > div { min-width: 5em }
 .tally > :first-child { min-width: 7em }
 dt { color: var(--faint-ink); font-size: 0.8rem }
 dd { font-size: 1.5rem; font-weight: 700; line-height: 1.1 }

@@ -1,6 +1,7 @@
 // The round that's on the screen, and everything that can change it.
 import ./arrow { Roll }
 import ./boxes
+import ./progress
 import ./round { Round }
 
 // A hidden or busy tab misses frames. The day waits for it, since catching up would be a jump.
@@ -17,6 +18,7 @@ pub table Speed | label: Str | ticks_per_second: F64 {
   fast          | "2×"       | 200.0
 }
 
+pub var box_index = 0
 pub var round = Round(boxes.all[0])
 pub var speed = Speed.normal
 var chosen_phase = Phase.ready
@@ -25,6 +27,12 @@ pub live day = @round.day
 pub live phase = if @day.is_over() { Phase.over } else { @chosen_phase }
 pub live is_under_way = @phase is :running | :paused
 pub live can_peek = @is_under_way and @day.can_peek() and not start.running
+
+pub fn open_box(index: Int) {
+  @box_index = index
+  @round = Round(boxes.all[index])
+  @chosen_phase = :ready
+}
 
 pub action start() {
   restart if running
@@ -66,6 +74,7 @@ task keep_time {
     last_frame = now
     @round.advance(ticks_owed.to_int() else panic("a frame's length is a number"))
     ticks_owed -= ticks_owed.floor()
+    if @day.is_over() { progress.record(@day.level.title, @round.stars()) }
   }
 }
 

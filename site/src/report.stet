@@ -1,4 +1,5 @@
 // The end of the day: the score, split into what was earned and what was luck.
+import ./boxes
 import ./game
 import ./round { Round }
 import ./scorecard { Benchmarks, Scorecard }
@@ -8,7 +9,7 @@ import ./wording { signed }
 // The report takes the focus itself, so that one Space too many doesn't press Play again.
 pub view Report(round: Round) {
   live card = round.scorecard()
-  live stars = round.benchmarks.stars_for(@card.earned)
+  live stars = round.stars()
 
   <section
     class="report"
@@ -23,6 +24,9 @@ pub view Report(round: Round) {
       <p class="muted">"Stars go by the odds that you earned, with luck taken out."</p>
       <div class="row">
         <button on.click={game.reset()}>"Play again"</button>
+        if game.box_index + 1 < boxes.all.size {
+          <button class="primary" on.click={game.open_box(game.box_index + 1)}>"Next box"</button>
+        }
       </div>
     </div>
     <div class="figures">

@@ -5,7 +5,7 @@ import ./day { Day }
 import ./level { Level }
 import ./luck { Luck }
 import ./planner { Planner, outcome_of }
-import ./scorecard { Benchmarks, Scorecard }
+import ./scorecard { Benchmarks, Scorecard, Stars }
 
 pub type Round {
   pub readonly day: Day,
@@ -49,5 +49,7 @@ pub fn Round.erwins_next_peek(self) -> Tick? {
 pub fn Round.scorecard(self) -> Scorecard {
   Scorecard(@day.points(), nearest_point(luck.in_points(@lucks.sum())))
 }
+
+pub fn Round.stars(self) -> Stars { @benchmarks.stars_for(@scorecard().earned) }
 
 fn nearest_point(points: F64) -> Int { points.round().to_int() else panic("points are a number") }

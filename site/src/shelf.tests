@@ -1,0 +1,74 @@
+import test_tabs { BrowserTab, css, open_blank_tab, open_tab, wait }
+import ./reading { arrow_degrees, attribute_of, awake_percent, peeks_left, start_day }
+
+with test_tabs
+
+fn box(number: Int) -> Text { css("[role=tab]:nth-child({number})") }
+
+fn stars_on(tab: BrowserTab, number: Int) -> Text {
+  attribute_of(tab, "[role=tab]:nth-child({number}) .stars", "aria-label")
+}
+
+// Mochi turns 20° a second, Pepper 30° and Fizz 40°.
+test "the last box has three cats at three rates, and one peek snaps them all" {
+  tab = open_tab("/")
+  tab.click(box(6))
+  tab.press("space")
+  wait(3s)
+  tab.click("Pause")
+  cats = ["Mochi", "Pepper", "Fizz"]
+  for index, cat in cats {
+    expect arrow_degrees(tab, cat).is_near(60.0 + 30.0 * F64(index), 1.0)
+    expect awake_percent(tab, cat).is_near(25.0 + 25.0 * F64(index), 1.0)
+  }
+
+  tab.click("Peek")
+  expect cats.all(cat => [0.0, 180.0].has(arrow_degrees(tab, cat))) and peeks_left(tab) == 13.0
+}
+
+test "choosing another box abandons the day, but choosing the same one doesn't" {
+  tab = start_day()
+  wait(1s)
+  tab.click("Peek")
+  tab.click(box(1))
+  expect peeks_left(tab) == 13.0
+  tab.click(box(3))
+  wait(1s)
+  expect tab.is_visible("Short rations") and tab.is_visible("Start the day")
+  expect peeks_left(tab) == 4.0 and arrow_degrees(tab, "Fizz") == 0.0
+}
+
+// This follows the first box's tip. If Mochi is found awake, it looks away for the rest of the nap.
+fn play_sensibly(tab: BrowserTab) {
+  for _ in 0..13 {
+    wait(650ms)
+    if awake_percent(tab, "Mochi") < 50.0 { tab.press("space") }
+  }
+
+  wait(14s)
+}
+
+test "following the tip wins stars, which outlast a worse day and a reload" {
+  tab = start_day()
+  play_sensibly(tab)
+  won = attribute_of(tab, ".report .stars", "aria-label")
+  expect won != "0 of 3 stars" and stars_on(tab, 1) == won and stars_on(tab, 2) == "0 of 3 stars"
+
+  tab.click("Play again")
+  tab.click("Start the day")
+  wait(22s)
+  expect attribute_of(tab, ".report .stars", "aria-label") == "0 of 3 stars"
+  tab.click("Next box")
+  expect tab.is_visible("Second helpings") and tab.is_focused("Start the day")
+  tab.reload()
+  expect stars_on(tab, 1) == won
+}
+
+test "saved progress that can't be read counts as none" {
+  tab = open_blank_tab()
+  (saved, stars) =
+    each((`{"stars":{"The watched pot":2}}`, 2), (`{"stars":{"The watched pot":9}}`, 0))
+  tab.store(:local, "watched-cat-progress", saved)
+  tab.visit("/")
+  expect stars_on(tab, 1) == "{stars} of 3 stars"
+}
