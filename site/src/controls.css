@@ -28,4 +28,6 @@
 .pips .spent { background: var(--line); transform: scaleY(0.3) rotate(45deg) }
 
 .pace { display: flex; justify-content: end; align-items: center; gap: 8px }
-.pause { width: 7.5em }
+.pause { width: 106px }
+.watch { width: 146px }
+.big:not(.primary) { font-size: 1rem }

@@ -26,9 +26,11 @@ view PeekButton() {
   live label = if game.day.peeks_left() == 0 { "No peeks left" } else { "Peek" }
 
   if game.phase == :ready {
-    <button class="primary big" autofocus on.click={game.start()}>
+    <button class="primary big" autofocus on.click={game.start(:player)}>
       <Icon name={icons.play}/>"Start the day"
     </button>
+  } else if game.watcher == :erwin {
+    <button class="big" autofocus on.click={game.reset()}>"Erwin is watching. My turn!"</button>
   } else {
     <button
       class="primary big"
@@ -43,8 +45,6 @@ view PeekButton() {
 }
 
 view Pace() {
-  live is_paused = game.phase == :paused
-
   <div class="pace">
     <div class="segmented" role="group" aria-label="Speed">
       for speed in Speed.all {
@@ -53,18 +53,21 @@ view Pace() {
         </button>
       }
     </div>
-    <button class="pause" disabled={not game.is_under_way} on.click={game.toggle_pause()}>
-      <Icon name={if @is_paused { icons.play } else { icons.pause }}/>
-      if @is_paused { "Resume" } else { "Pause" }
-    </button>
-    <button
-      class="icon"
-      aria-label="Start over"
-      title="Start over"
-      disabled={game.phase == :ready}
-      on.click={game.reset()}
-    >
-      <Icon name={icons.rotate_ccw}/>
-    </button>
+    if game.phase == :ready {
+      <button class="watch" on.click={game.start(:erwin)}>
+        <Icon name={icons.glasses}/>"Watch Erwin"
+      </button>
+    } else {
+      <button class="pause" on.click={game.toggle_pause()}>
+        if game.phase == :paused {
+          <Icon name={icons.play}/>"Resume"
+        } else {
+          <Icon name={icons.pause}/>"Pause"
+        }
+      </button>
+      <button class="icon" aria-label="Start over" title="Start over" on.click={game.reset()}>
+        <Icon name={icons.rotate_ccw}/>
+      </button>
+    }
   </div>
 }

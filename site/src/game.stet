@@ -1,6 +1,7 @@
 // The round that's on the screen, and everything that can change it.
 import ./arrow { Roll }
 import ./boxes
+import ./clock { Tick }
 import ./progress
 import ./round { Round }
 
@@ -12,6 +13,8 @@ const settling_time = 400ms
 
 pub type Phase = ready | running | paused | over
 
+pub type Watcher = player | erwin
+
 pub table Speed | label: Str | ticks_per_second: F64 {
   slow          | "½×"       | 50.0
   normal        | "1×"       | 100.0
@@ -21,12 +24,16 @@ pub table Speed | label: Str | ticks_per_second: F64 {
 pub var box_index = 0
 pub var round = Round(boxes.all[0])
 pub var speed = Speed.normal
+pub var watcher = Watcher.player
 var chosen_phase = Phase.ready
+
+// This is only set while Erwin is the watcher.
+var erwins_next_peek: Tick? = none
 
 pub live day = @round.day
 pub live phase = if @day.is_over() { Phase.over } else { @chosen_phase }
 pub live is_under_way = @phase is :running | :paused
-pub live can_peek = @is_under_way and @day.can_peek() and not start.running
+pub live can_peek = @watcher == :player and @is_under_way and @day.can_peek() and not start.running
 
 pub fn open_box(index: Int) {
   @box_index = index
@@ -34,11 +41,13 @@ pub fn open_box(index: Int) {
   @chosen_phase = :ready
 }
 
-pub action start() {
+pub action start(chosen: Watcher) {
   restart if running
 
   @round.restart()
+  @watcher = chosen
   @chosen_phase = :running
+  plan_erwins_peek()
   await sleep(settling_time)
 }
 
@@ -57,11 +66,32 @@ pub fn toggle_pause() {
 
 pub fn set_speed(chosen: Speed) { @speed = chosen }
 
-// No time passes here, so the chances are those of the frame that's on the screen.
 pub fn peek() {
-  if not @can_peek { return }
+  if @can_peek { open_the_flaps() }
+}
+
+// No time passes here, so the chances are those of the frame that's on the screen.
+fn open_the_flaps() {
   rolls: List<Roll> = @day.level.cats.map(_ => Random.below(100))
   _ = @round.peek(rolls)
+}
+
+fn plan_erwins_peek() {
+  @erwins_next_peek = if @watcher == :erwin { @round.erwins_next_peek() } else { none }
+}
+
+// The day stops for a frame at Erwin's mark, so that his chances are displayed before he peeks.
+fn play_frame(ticks: Size) {
+  match @erwins_next_peek {
+    some(mark) if mark == @day.now => {
+      open_the_flaps()
+      plan_erwins_peek()
+    }
+    some(mark) => @round.advance(min(ticks, mark - @day.now))
+    none => @round.advance(ticks)
+  }
+
+  if @day.is_over() and @watcher == :player { progress.record(@day.level.title, @round.stars()) }
 }
 
 task keep_time {
@@ -72,9 +102,8 @@ task keep_time {
     now = await Window.next_frame()
     ticks_owed += min(now - last_frame, longest_frame_ms) / 1000.0 * @speed.ticks_per_second
     last_frame = now
-    @round.advance(ticks_owed.to_int() else panic("a frame's length is a number"))
+    play_frame(ticks_owed.to_int() else panic("a frame's length is a number"))
     ticks_owed -= ticks_owed.floor()
-    if @day.is_over() { progress.record(@day.level.title, @round.stars()) }
   }
 }
 

@@ -12,8 +12,10 @@ pub const commands: List<Command<Shortcut>> = [
 
 var listener = shortcuts.Listener()
 
-// During a day, Space peeks wherever the focus is. At other times it's left to the focused button.
-live usable = commands.filter(command => command.id != :peek or game.is_under_way)
+// During the player's day, Space peeks wherever the focus is. At other times it's left to the
+// focused button.
+live usable =
+  commands.filter(command => command.id != :peek or (game.is_under_way and game.watcher == :player))
 
 pub fn press(event: KeyEvent) {
   // A key that's held down would spend every peek in a second.

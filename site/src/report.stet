@@ -19,15 +19,18 @@ pub view Report(round: Round) {
     on.keydown.space={if event.target_is_self { event.prevent_default() }}
   >
     <div class="summary">
-      <StarRow stars={@stars}/>
-      <h2>{wording.verdict(@card, @stars, round.day.level)}</h2>
-      <p class="muted">"Stars go by the odds that you earned, with luck taken out."</p>
-      <div class="row">
-        <button on.click={game.reset()}>"Play again"</button>
-        if game.box_index + 1 < boxes.all.size {
-          <button class="primary" on.click={game.open_box(game.box_index + 1)}>"Next box"</button>
-        }
-      </div>
+      if game.watcher == :erwin {
+        <h2>"That's how Erwin does it."</h2>
+        <p class="muted">
+          "His luck changes from day to day, but the odds that he earns hardly do."
+        </p>
+        <button class="primary" on.click={game.reset()}>"My turn"</button>
+      } else {
+        <StarRow stars={@stars}/>
+        <h2>{wording.verdict(@card, @stars, round.day.level)}</h2>
+        <p class="muted">"Stars go by the odds that you earned, with luck taken out."</p>
+        <WhatNext/>
+      }
     </div>
     <div class="figures">
       <dl>
@@ -40,6 +43,16 @@ pub view Report(round: Round) {
       <Ruler card={@card} benchmarks={round.benchmarks} most={round.day.level.most_points()}/>
     </div>
   </section>
+}
+
+view WhatNext() {
+  <div class="row">
+    <button on.click={game.reset()}>"Play again"</button>
+    <button on.click={game.start(:erwin)}>"Watch Erwin"</button>
+    if game.box_index + 1 < boxes.all.size {
+      <button class="primary" on.click={game.open_box(game.box_index + 1)}>"Next box"</button>
+    }
+  </div>
 }
 
 // The earned points are a bar from zero, and luck carries the end of it to the score.

@@ -9,7 +9,7 @@ import ./stars { StarRow }
 fn start_on_space(event: KeyEvent) {
   if event.key != " " or game.phase != :ready { return }
   event.prevent_default()
-  game.start()
+  game.start(:player)
 }
 
 pub view Shelf() {

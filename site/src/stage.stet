@@ -15,7 +15,7 @@ pub view Stage() {
     class="stage cats-{game.day.level.cats.size}"
     class.pressable={game.can_peek}
     on.pointerdown={if event.button == 0 { game.peek() }}
-    on.click={if game.phase == :ready { game.start() }}
+    on.click={if game.phase == :ready { game.start(:player) }}
   >
     for index, cat in game.day.level.cats key index {
       <Station day={game.day} index={index} cat={cat}/>
