@@ -1,6 +1,7 @@
 // The boxes that the player can choose from, easiest first.
 import ./clock { at }
 import ./level { Activity, Appointment, Cat, Level }
+import ./strays
 
 // The times are hours, so 17.5 is 17:30.
 fn during(activity: Activity, from: F64, to: F64) -> Appointment {
@@ -106,3 +107,15 @@ pub const all: List<Level> = [
   shift_work,
   herding_cats,
 ]
+
+// The strays come after the fixed boxes.
+pub const strays_index = all.size
+
+pub fn title_of(index: Int) -> Text {
+  if index == strays_index { strays.title } else { all[index].title }
+}
+
+// Only the strays depend on `seed`.
+pub fn level_of(index: Int, seed: Int) -> Level {
+  if index == strays_index { strays.level_for(seed) } else { all[index] }
+}

@@ -37,7 +37,7 @@ pub live can_peek = @watcher == :player and @is_under_way and @day.can_peek() an
 
 pub fn open_box(index: Int) {
   @box_index = index
-  @round = Round(boxes.all[index])
+  @round = Round(boxes.level_of(index, Random.below(1_000_000_000)))
   @chosen_phase = :ready
 }
 

@@ -49,7 +49,9 @@ view WhatNext() {
   <div class="row">
     <button on.click={game.reset()}>"Play again"</button>
     <button on.click={game.start(:erwin)}>"Watch Erwin"</button>
-    if game.box_index + 1 < boxes.all.size {
+    if game.box_index == boxes.strays_index {
+      <button class="primary" on.click={game.open_box(boxes.strays_index)}>"More strays"</button>
+    } else {
       <button class="primary" on.click={game.open_box(game.box_index + 1)}>"Next box"</button>
     }
   </div>

@@ -17,14 +17,16 @@ pub view Shelf() {
     id="boxes"
     class="shelf"
     aria-label="Boxes"
-    items={List.filled_by(boxes.all.size, index => index)}
+    items={List.filled_by(boxes.strays_index + 1, index => index)}
     selected={game.box_index}
     on.select={if value != game.box_index { game.open_box(value) }}
     on.keydown={start_on_space(event)}
   >
     view label(index) {
-      <span class="number">"Box {index + 1}"</span>
-      <StarRow stars={progress.stars_of(boxes.all[index].title)}/>
+      <span>
+        if index == boxes.strays_index { "Strays" } else { "Box {index + 1}" }
+      </span>
+      <StarRow stars={progress.stars_of(boxes.title_of(index))}/>
     }
   </tabs.Tabs>
 }

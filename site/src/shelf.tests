@@ -72,3 +72,19 @@ test "saved progress that can't be read counts as none" {
   tab.visit("/")
   expect stars_on(tab, 1) == "{stars} of 3 stars"
 }
+
+test "Play again keeps the same strays, and More strays brings others" {
+  tab = open_tab("/")
+  tab.set_frame_rate(20)
+  tab.click(box(7))
+  tab.click("2×")
+  schedule = tab.texts(css(".lane"))
+  for button in ["Play again", "More strays"] {
+    expect tab.texts(css(".lane")) == schedule
+    tab.click("Start the day")
+    wait(17s)
+    tab.click(button)
+  }
+
+  expect tab.is_visible("The strays") and tab.texts(css(".lane")) != schedule
+}
