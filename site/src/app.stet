@@ -1,8 +1,10 @@
 // A Watched Cat: peek at a quantum cat to hold it still, and look away to let it change.
+import icons { Icon }
 import widgets/tabs
 import ./briefing { Briefing }
 import ./controls { Controls }
 import ./game
+import ./help { Help }
 import ./keys
 import ./notebook { Notebook }
 import ./report { Report }
@@ -11,10 +13,18 @@ import ./stage { Stage }
 import ./timeline { Timeline }
 
 view Page() {
+  var shows_help = false
+
+  fn show_help() {
+    game.pause()
+    @shows_help = true
+  }
+
   <main class="dark" on.keydown={keys.press(event)}>
     <header>
       <h1>"A Watched Cat"</h1>
       <Shelf/>
+      <button class="ghost" on.click={show_help()}><Icon name={icons.atom}/>"How it works"</button>
     </header>
     <tabs.Panel id="boxes" class="box-panel">
       <Briefing round={game.round}/>
@@ -22,5 +32,6 @@ view Page() {
       <Timeline day={game.day}/>
       if game.phase == :over { <Notebook round={game.round}/> } else { <Controls/> }
     </tabs.Panel>
+    if @shows_help { <Help on.close={@shows_help = false}/> }
   </main>
 }

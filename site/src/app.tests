@@ -69,3 +69,17 @@ test "the schedule says what's due now, or else next" {
   wait(2s)
   expect tab.texts(css(".duty")) == ["Done for today"]
 }
+
+test "reading the help pauses the day, and its keys don't reach the cat" {
+  tab = open_tab("/")
+  tab.click("Start the day")
+  wait(1s)
+  tab.click("How it works")
+  held = arrow_degrees(tab, "Mochi")
+  tab.press("space")
+  tab.press("p")
+  wait(3s)
+  tab.click("Back to the cats")
+  expect arrow_degrees(tab, "Mochi") == held and peeks_left(tab) == 14.0
+  expect tab.is_visible("Resume")
+}

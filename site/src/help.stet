@@ -1,0 +1,42 @@
+// How to play, and the physics behind it.
+import widgets/dialog
+import widgets/shortcuts
+import ./keys
+
+pub view Help(on.close) {
+  <dialog.Dialog class="help" aria-label="How it works" on.close={on.close()}>
+    <h2 tabindex="-1" autofocus>"How it works"</h2>
+    <div class="parts">
+      <div>
+        <h3>"The arrow"</h3>
+        <p>
+          "Left alone, a cat's arrow turns steadily from asleep to awake and back. The higher its "
+          "tip, the likelier a peek is to find the cat awake: the chance is sin²(θ/2), to the nearest "
+          "percent. An atom in a laser beam does the same, and that's called a Rabi oscillation."
+        </p>
+        <h3>"The peek"</h3>
+        <p>
+          "A peek rolls a hundred-sided die for each cat, against the chance on the screen, and snaps "
+          "its arrow to the answer. Half the wait is only about a quarter of the risk, so frequent "
+          "peeks tend to hold a cat still. That's the quantum Zeno effect, which was seen in "
+          "beryllium ions in 1990."
+        </p>
+      </div>
+      <div>
+        <h3>"The score"</h3>
+        <p>
+          "Each nap or meal pays up to 100 points: the cat's average chance of being asleep for the "
+          "nap, or awake for the meal. You don't have to peek to collect them."
+        </p>
+        <h3>"Odds and luck"</h3>
+        <p>
+          "Erwin has worked out the best way to play from every position. A peek's luck is how much "
+          "more he could make of the answer that you got than of the average answer. However you "
+          "play, luck averages zero, and what's left of your score is the odds that you earned."
+        </p>
+        <shortcuts.Sheet commands={keys.commands}/>
+      </div>
+    </div>
+    <button class="primary" on.click={on.close()}>"Back to the cats"</button>
+  </dialog.Dialog>
+}
