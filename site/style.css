@@ -18,13 +18,17 @@
   --font-heading: "Iowan Old Style", "Palatino Linotype", Palatino, Georgia, serif;
 }
 
-:root,
+html { background: var(--night); color-scheme: dark }
+body { background: none }
+
+/* The page is always dark. */
 .dark {
   --background: var(--night);
   --foreground: var(--ink);
   --card: var(--panel);
   --popover: var(--panel);
   --primary: var(--awake);
+  --primary-text: var(--awake);
   --primary-hover: #ffd089;
   --ring: var(--ink);
   --primary-foreground: var(--night);

@@ -9,6 +9,7 @@ import ./keys
 import ./notebook { Notebook }
 import ./report { Report }
 import ./shelf { Shelf }
+import ./sound
 import ./stage { Stage }
 import ./timeline { Timeline }
 
@@ -24,7 +25,19 @@ view Page() {
     <header>
       <h1>"A Watched Cat"</h1>
       <Shelf/>
-      <button class="ghost" on.click={show_help()}><Icon name={icons.atom}/>"How it works"</button>
+      <div class="tools">
+        <button class="ghost" on.click={show_help()}>
+          <Icon name={icons.atom}/>"How it works"
+        </button>
+        <button
+          class="ghost icon"
+          aria-label="Sound"
+          aria-pressed={sound.is_on}
+          on.click={sound.toggle()}
+        >
+          <Icon name={if sound.is_on { icons.volume_2 } else { icons.volume_x }}/>
+        </button>
+      </div>
     </header>
     <tabs.Panel id="boxes" class="box-panel">
       <Briefing round={game.round}/>

@@ -83,3 +83,11 @@ test "reading the help pauses the day, and its keys don't reach the cat" {
   expect arrow_degrees(tab, "Mochi") == held and peeks_left(tab) == 14.0
   expect tab.is_visible("Resume")
 }
+
+test "the sound stays off after a reload" {
+  tab = open_tab("/")
+  expect tab.attribute("Sound", "aria-pressed") == "true"
+  tab.click("Sound")
+  tab.reload()
+  expect tab.attribute("Sound", "aria-pressed") == "false"
+}

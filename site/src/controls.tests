@@ -1,23 +1,23 @@
-import test_tabs { BrowserTab, css, open_tab, wait }
-import ./reading { arrow_degrees, awake_percent, peeks_left }
+import test_tabs { BrowserTab, css, wait }
+import ./reading { arrow_degrees, awake_percent, peeks_left, open_quietly }
 
 with test_tabs
 
 fn one_second_in() -> BrowserTab {
-  tab = open_tab("/")
+  tab = open_quietly()
   tab.click("Start the day")
   wait(1s)
   tab
 }
 
 test "a double click that starts the day wastes no peek" {
-  tab = open_tab("/")
+  tab = open_quietly()
   tab.double_click(each("Start the day", css(".stage")))
   expect tab.is_visible("Peek") and peeks_left(tab) == 14.0
 }
 
 test "Space starts the day, and then peeks wherever the focus is" {
-  tab = open_tab("/")
+  tab = open_quietly()
   tab.press("space")
   wait(1s)
   tab.press("space")

@@ -4,6 +4,7 @@ import ./boxes
 import ./clock { Tick }
 import ./progress
 import ./round { Round }
+import ./sound
 
 // A hidden or busy tab misses frames. The day waits for it, since catching up would be a jump.
 const longest_frame_ms = 50.0
@@ -73,7 +74,7 @@ pub fn peek() {
 // No time passes here, so the chances are those of the frame that's on the screen.
 fn open_the_flaps() {
   rolls: List<Roll> = @day.level.cats.map(_ => Random.below(100))
-  _ = @round.peek(rolls)
+  if @round.peek(rolls) and @day.peeks.last() is some(latest) { sound.play_peek(latest) }
 }
 
 fn plan_erwins_peek() {

@@ -1,10 +1,10 @@
-import test_tabs { BrowserTab, css, open_tab, wait }
-import ./reading { attribute_of, awake_percent, number_in, peeks_left }
+import test_tabs { BrowserTab, css, wait }
+import ./reading { attribute_of, awake_percent, number_in, peeks_left, open_quietly }
 
 with test_tabs
 
 fn watch_erwin() -> BrowserTab {
-  tab = open_tab("/")
+  tab = open_quietly()
   tab.set_frame_rate(20)
   tab.click("Watch Erwin")
   tab
@@ -36,7 +36,7 @@ test "the player can't spend Erwin's peeks, and he doesn't spend the player's" {
 // A quarter of 120 is 30, give or take 5. This is what shows that the page rolls a real die.
 test "peeks at a displayed 25% find the cat awake about a quarter of the time" {
   set_time_limit(120s)
-  tab = open_tab("/")
+  tab = open_quietly()
   tab.set_frame_rate(20)
   tab.click("2×")
   var found_awake = 0

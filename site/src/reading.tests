@@ -1,5 +1,5 @@
 // Ways for page tests to read the page back.
-import test_tabs { BrowserTab, css, open_tab }
+import test_tabs { BrowserTab, css, open_blank_tab }
 
 // The number that a text begins with, after any sign, as in "37% awake" or "−12".
 pub fn number_in(text: Str) -> F64 {
@@ -26,8 +26,16 @@ pub fn peeks_left(tab: BrowserTab) -> F64 { number_in(tab.texts(css(".allowance 
 // Twenty frames a second is the fewest at which the day keeps its pace, and so the quickest to
 // test.
 pub fn start_day() -> BrowserTab {
-  tab = open_tab("/")
+  tab = open_quietly()
   tab.set_frame_rate(20)
   tab.click("Start the day")
+  tab
+}
+
+// Sound needs Chromium, where a test is much slower. Those in app.tests leave it on.
+pub fn open_quietly() -> BrowserTab {
+  tab = open_blank_tab()
+  tab.store(:local, "watched-cat-muted", "true")
+  tab.visit("/")
   tab
 }

@@ -1,5 +1,5 @@
-import test_tabs { BrowserTab, css, open_blank_tab, open_tab, wait }
-import ./reading { arrow_degrees, attribute_of, awake_percent, peeks_left, start_day }
+import test_tabs { BrowserTab, css, open_blank_tab, wait }
+import ./reading { arrow_degrees, attribute_of, awake_percent, peeks_left, start_day, open_quietly }
 
 with test_tabs
 
@@ -11,7 +11,7 @@ fn stars_on(tab: BrowserTab, number: Int) -> Text {
 
 // Mochi turns 20° a second, Pepper 30° and Fizz 40°.
 test "the last box has three cats at three rates, and one peek snaps them all" {
-  tab = open_tab("/")
+  tab = open_quietly()
   tab.click(box(6))
   tab.press("space")
   wait(3s)
@@ -74,7 +74,7 @@ test "saved progress that can't be read counts as none" {
 }
 
 test "Play again keeps the same strays, and More strays brings others" {
-  tab = open_tab("/")
+  tab = open_quietly()
   tab.set_frame_rate(20)
   tab.click(box(7))
   tab.click("2×")

@@ -10,9 +10,11 @@ import ./luck
 import ./round { Round }
 import ./wording
 
+// A press anywhere here does what the big button does, which is the one for the keyboard.
 pub view Stage() {
   <div
     class="stage cats-{game.day.level.cats.size}"
+    role="presentation"
     class.pressable={game.can_peek}
     on.pointerdown={if event.button == 0 { game.peek() }}
     on.click={if game.phase == :ready { game.start(:player) }}

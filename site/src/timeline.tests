@@ -1,6 +1,6 @@
-import test_tabs { BrowserTab, css, open_tab, wait }
+import test_tabs { BrowserTab, css, wait }
 import ./clock { at }
-import ./reading { arrow_degrees, attribute_of, number_in }
+import ./reading { arrow_degrees, attribute_of, number_in, open_quietly }
 
 with test_tabs
 
@@ -15,13 +15,13 @@ fn y_at(tab: BrowserTab, line: Str, tick: Tick) -> F64? {
 }
 
 test "left alone, Mochi is forecast to be awake at 15:00 and asleep again at dinner" {
-  tab = open_tab("/")
+  tab = open_quietly()
   heights = [12, 13, 15, 18].map(hour => y_at(tab, ".forecast", at(hour)) else -1.0)
   expect heights == [1000.0, 750.0, 0.0, 1000.0]
 }
 
 test "the line is solid up to now, and a forecast after that" {
-  tab = open_tab("/")
+  tab = open_quietly()
   tab.click("Start the day")
   wait(4575ms)
   expect tab.texts(css("time")) == ["13:31"]
@@ -30,7 +30,7 @@ test "the line is solid up to now, and a forecast after that" {
 }
 
 test "a peek redraws the forecast from its answer, and leaves the history as it was" {
-  tab = open_tab("/")
+  tab = open_quietly()
   tab.click("Start the day")
   wait(4500ms)
   tab.click("Peek")
@@ -44,7 +44,7 @@ test "a peek redraws the forecast from its answer, and leaves the history as it 
 
 // Unwatched, the nap averages half, and dinner averages sin² of at most 15°, which is 2%.
 test "each appointment shows its points once it has begun" {
-  tab = open_tab("/")
+  tab = open_quietly()
   expect tab.count(css(".booking b")) == 0
   tab.click("Start the day")
   wait(10s)
@@ -54,7 +54,7 @@ test "each appointment shows its points once it has begun" {
 }
 
 test "appointments are drawn at their times" {
-  tab = open_tab("/")
+  tab = open_quietly()
   lane = tab.bounding_box(css(".lane"))
   dinner = tab.bounding_box(css(".booking.awake"))
   hour = lane.width / 7.0
