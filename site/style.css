@@ -13,6 +13,7 @@
   --line: #3b3768;
   --ink: #f4f0ff;
   --faint-ink: #b4aed6;
+  --background: light-dark(white, var(--night));
   --stage-height: 306px;
   --radius: 12px;
   --font-heading: "Iowan Old Style", "Palatino Linotype", Palatino, Georgia, serif;

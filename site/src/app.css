@@ -3,3 +3,10 @@ header { display: flex; flex-wrap: wrap; align-items: center; gap: 6px 16px; mar
 h1 { margin-right: auto }
 .box-panel { display: grid; grid-template-columns: minmax(0, 1fr); gap: 12px; padding: 0 }
 .tools { display: flex; gap: 4px }
+
+@media (max-width: 700px) {
+  main { padding: 6px 10px 12px }
+  header { gap: 2px 4px }
+  h1 { font-size: 1.35rem }
+  .box-panel { gap: 8px }
+}

@@ -91,3 +91,17 @@ test "the sound stays off after a reload" {
   tab.reload()
   expect tab.attribute("Sound", "aria-pressed") == "false"
 }
+
+test "the fullest box fits a phone, and a tap on it is one peek" {
+  tab = open_tab("/")
+  tab.resize(360, 700)
+  tab.click(css("[role=tab]:nth-child(6)"))
+  tab.tap("Start the day")
+  wait(1s)
+  tab.tap(each("Peek", css(".stage")))
+  expect peeks_left(tab) == 13.0 and not tab.overflows_horizontally(css("html"))
+  button = tab.bounding_box("Peek")
+  expect button.y + button.height <= 700.0
+}
+
+test "random presses never break the page" { open_tab("/").run_random_steps(60) }

@@ -24,7 +24,7 @@ fn fizz(schedule: List<Appointment>) -> Cat {
 
 const watched_pot = Level {
   title: "The watched pot",
-  tip: "Peek often to hold Mochi asleep through her nap. Then look away, and let her wake for dinner.",
+  tip: "Mochi is a quantum cat. Peek often to hold her asleep through her nap. Then look away, and let her wake for dinner.",
   opens: at(12),
   closes: at(19),
   allowance: 14,

@@ -55,7 +55,7 @@ view Pace() {
     </div>
     if game.phase == :ready {
       <button class="watch" on.click={game.start(:erwin)}>
-        <Icon name={icons.glasses}/>"Watch Erwin"
+        <Icon name={icons.glasses}/>"Show me how"
       </button>
     } else {
       <button class="pause" on.click={game.toggle_pause()}>

@@ -6,7 +6,7 @@ with test_tabs
 fn watch_erwin() -> BrowserTab {
   tab = open_quietly()
   tab.set_frame_rate(20)
-  tab.click("Watch Erwin")
+  tab.click("Show me how")
   tab
 }
 

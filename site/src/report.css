@@ -43,3 +43,11 @@ dt { color: inherit }
 
 @keyframes fill { from { width: 0 } }
 @keyframes appear { from { opacity: 0 } }
+
+@media (max-width: 960px) {
+  .report { grid-template-columns: minmax(0, 1fr); padding: 18px }
+  .summary { justify-items: center; text-align: center }
+  .row { justify-content: center }
+  h2 { font-size: 1.5rem }
+  dd { font-size: 2.3rem }
+}

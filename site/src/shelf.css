@@ -16,3 +16,8 @@
 
 .shelf :global([role="tab"]:hover) { background: var(--panel) }
 .shelf :global([aria-selected="true"]) { border-color: var(--faint-ink); background: var(--panel) }
+
+@media (max-width: 960px) {
+  .shelf { order: 1; width: 100%; gap: 0 }
+  .shelf :global([role="tab"]) { flex: 1; min-width: 0; padding: 4px 0; font-size: 0.75rem }
+}

@@ -1,4 +1,5 @@
 .stage {
+  --floor: 34px;
   display: flex;
   justify-content: space-evenly;
   align-items: end;
@@ -8,7 +9,7 @@
   padding: 10px 20px 16px;
   border-radius: 18px;
   background:
-    linear-gradient(to top, #1d1a3c 34px, #4a4280 34px, transparent 36px),
+    linear-gradient(to top, #1d1a3c var(--floor), #4a4280 var(--floor), transparent calc(var(--floor) + 2px)),
     radial-gradient(ellipse at 50% 0, #453a7d, #262150 75%);
   user-select: none;
   -webkit-tap-highlight-color: transparent;
@@ -48,3 +49,21 @@ h3 { font-size: 1.3rem }
 }
 
 .due { background: var(--tone); color: var(--night); font-weight: 600 }
+
+.cats-3 { min-height: 270px }
+
+/* Where there's no room for each dial beside its box, it goes above it. */
+@media (max-width: 960px) {
+  .stage:not(.cats-1) .station { grid-template: "name" auto "dial" auto "box" auto / minmax(0, 1fr); flex-basis: 160px; justify-items: center }
+  .stage:not(.cats-1) header { flex-direction: column; gap: 2px }
+  .stage:not(.cats-1) .dial { width: 100%; max-width: 130px; padding: 4px 0 0 }
+  .stage:not(.cats-1) .box { width: 100%; max-width: 100px }
+}
+
+@media (max-width: 700px) {
+  .stage { gap: 6px; min-height: 0; padding: 8px 8px 24px; --floor: 42px }
+  h3 { font-size: 1.05rem }
+  .chance { font-size: 0.8rem }
+  .duty { min-width: 0; padding: 1px 6px; font-size: 0.7rem }
+  .latest { bottom: 2px; font-size: 0.7rem; line-height: 1.3; height: 2.6em; align-content: center }
+}

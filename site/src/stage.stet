@@ -8,20 +8,27 @@ import ./game
 import ./level { Cat }
 import ./luck
 import ./round { Round }
+import ./scenery { DinnerBowl, Skylight }
 import ./wording
 
 // A press anywhere here does what the big button does, which is the one for the keyboard.
 pub view Stage() {
+  live cats = game.day.level.cats
+  live is_mealtime =
+    @cats.any(cat => cat.schedule.any(due => due.activity != :nap and due.covers(game.day.now)))
+
   <div
-    class="stage cats-{game.day.level.cats.size}"
+    class="stage cats-{@cats.size}"
     role="presentation"
     class.pressable={game.can_peek}
     on.pointerdown={if event.button == 0 { game.peek() }}
     on.click={if game.phase == :ready { game.start(:player) }}
   >
-    for index, cat in game.day.level.cats key index {
+    if @cats.size == 1 { <Skylight now={game.day.now}/> }
+    for index, cat in @cats key index {
       <Station day={game.day} index={index} cat={cat}/>
     }
+    if @cats.size == 1 { <DinnerBowl is_full={@is_mealtime}/> }
     <LatestPeek round={game.round}/>
   </div>
 }
@@ -32,7 +39,7 @@ view LatestPeek(round: Round) {
       "{time_text(peek.at)} · {wording.findings(round.day.level, peek)} · "
       <b>"luck {wording.signed(luck.in_points(its_luck), places: 1)}"</b>
     } else {
-      "A peek snaps each arrow straight up or straight down, with the chances shown."
+      "Press the box or Space to peek. Each arrow snaps up or down, with the chances shown."
     }
   </p>
 }

@@ -38,7 +38,7 @@ time { border-radius: 99px; background: var(--ink); color: var(--night); font-we
 polyline { fill: none; stroke: var(--ink); stroke-linejoin: round; vector-effect: non-scaling-stroke }
 .history { stroke-width: 2.5 }
 .forecast { stroke-width: 1.5; stroke-dasharray: 4 5; opacity: 0.65 }
-.tip { position: absolute; width: 11px; height: 11px; border-radius: 50%; background: white; box-shadow: 0 0 10px white; transform: translate(-50%, -50%) }
+.tip { position: absolute; z-index: 2; width: 11px; height: 11px; border-radius: 50%; background: white; box-shadow: 0 0 10px white; transform: translate(-50%, -50%) }
 
 .now, .peek-mark { position: absolute; inset-block: 0; border-left: 1px solid }
 .now { top: -5px; border-color: var(--ink) }
@@ -49,3 +49,15 @@ polyline { fill: none; stroke: var(--ink); stroke-linejoin: round; vector-effect
 .so-far::before { border-top: 2.5px solid var(--ink) }
 .ahead::before { border-top: 1.5px dashed }
 .aim { margin-left: auto }
+
+@media (max-width: 700px) {
+  .timeline { padding: 6px 22px 6px 22px }
+  .lanes-1 { --lane-height: 110px }
+  .lanes-2 { --lane-height: 54px }
+  .lanes-3 { --lane-height: 40px }
+  .hours { font-size: 0.7rem; height: 22px }
+  .hour:nth-child(even), .aim { display: none }
+  .owner { right: calc(100% + 3px); padding: 0; font-size: 0.65rem; writing-mode: vertical-rl; transform: translateY(-50%) rotate(180deg) }
+  .booking p { padding: 0 3px; font-size: 0.7rem }
+  .legend { margin-top: 4px; font-size: 0.7rem }
+}
