@@ -59,3 +59,6 @@ proof fn count_waking_sides(awake_chance: Percent, sides: Percent) {
 
 // A cat that has just been seen is sure to be seen the same way again.
 claim every state: State { chance_of(state, state.angle) == 100 }
+
+// The two chances that the page displays make a whole.
+claim every angle: Angle { chance_of(:awake, angle) + chance_of(:asleep, angle) == 100 }

@@ -1,8 +1,8 @@
 // One day with one box. All that a day remembers is the time and its peeks. The arrows, their
 // history and the points are worked out from those, so they can't disagree with each other.
-import ./arrow { Angle, Percent, Roll, State, chance_of, collapse, turned }
+import ./arrow { Angle, Percent, Roll, State, chance_of, collapse, full_turn, turned }
 import ./clock { Tick }
-import ./level { Appointment, Level }
+import ./level { Appointment, Level, points_per_appointment }
 
 // What a peek saw of one cat, and the chance of "awake" that it was given.
 pub data Sighting { awake_chance: Percent, found: State }
@@ -28,7 +28,11 @@ pub fn Day.new(take level: Level) -> Day {
 
 pub fn Day.is_over(self) -> Bool { @now == @level.closes }
 
-pub fn Day.peeks_left(self) -> Size { @level.allowance - @peeks.size }
+pub fn Day.peeks_left(self) -> Size {
+  claim result + @peeks.size == @level.allowance
+
+  @level.allowance - @peeks.size
+}
 
 pub fn Day.can_peek(self) -> Bool { @peeks_left() > 0 and not @is_over() }
 
@@ -54,6 +58,11 @@ pub fn Day.advance(edit self, ticks: Size) {
   // An unwatched arrow never jumps. It turns at its cat's rate, and does nothing else.
   claim every cat in 0..@level.cats.size {
     @angle(cat) == turned((old self).angle(cat), @level.cats[cat].rate * (@now - old @now))
+  }
+
+  // Put another way, it never goes backward, or more than 0.6° in a tick.
+  claim every cat in 0..@level.cats.size {
+    (@angle(cat) - (old self).angle(cat)).floor_mod(full_turn) <= 6 * ticks
   }
 
   @now += min(ticks, @level.closes - @now)
@@ -102,8 +111,12 @@ fn Day.sight(self, cat: Size, roll: Roll) -> Sighting {
 // An appointment pays the cat's average chance of being in the state that it wants, a tick at a
 // time. That takes no look in the box, so scoring never disturbs an arrow.
 pub fn Day.points_for(self, cat: Size, appointment: Appointment) -> Int {
+  claim 0 <= result <= points_per_appointment
+  claim if @now <= appointment.from { result == 0 }
+
   var total = 0
   for tick in appointment.from..min(appointment.to, @now) {
+    invariant 0 <= total <= 100 * (tick - appointment.from)
     total += chance_of(appointment.activity.wants, @angle_at(cat, tick))
   }
 

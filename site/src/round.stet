@@ -18,11 +18,17 @@ pub type Round {
 pub fn Round.new(level: Level) -> Round {
   planner = Planner(level)
   benchmarks = Benchmarks {
-    idle: nearest_point(planner.opening(0).worth),
+    idle: points_without_peeking(level),
     erwin: nearest_point(planner.opening(level.allowance).worth),
   }
 
   Round { day: Day(level), lucks: [], benchmarks, planner: Frozen.of(planner) }
+}
+
+fn points_without_peeking(level: Level) -> Int {
+  var day = Day(level)
+  day.advance(level.closes - level.opens)
+  day.points()
 }
 
 // Starts the same box afresh, without the work of planning it again.

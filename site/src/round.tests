@@ -88,3 +88,9 @@ test "starting again forgets the peeks and their luck" {
   round.restart()
   expect (round.day.now, round.day.peeks_left(), round.scorecard().luck) == (at(12), 3, 0)
 }
+
+test "the benchmark for never peeking is just what that scores" {
+  var round = Round(boxes.all[each(0..boxes.all.size)])
+  round.finish()
+  expect round.scorecard().score == round.benchmarks.idle
+}
