@@ -21,6 +21,7 @@ test "the arrow, the gauge, the chances and the two cats in the box all agree" {
   expect arrow_degrees(tab, "Mochi").is_near(60.0, 0.6)
   expect tab.texts(css(".chance")) == ["25% awake", "75% asleep"]
   expect number_in(attribute_of(tab, ".dial .level", "height")).is_near(40.0, 1.0)
+  expect number_in(attribute_of(tab, ".dial .height", "x1")).is_near(-69.3, 1.0)
   expect attribute_of(tab, ".sitting", "opacity") == "0.25"
   expect attribute_of(tab, ".sleeping", "opacity") == "0.75"
 }
@@ -61,11 +62,11 @@ test "once the peeks are spent, a press leaves the arrow alone" {
 test "the schedule says what's due now, or else next" {
   tab = open_tab("/")
   tab.click("Start the day")
-  expect tab.texts(css(".duty.due")) == ["Nap until 15:00"]
+  expect tab.texts(css(".duty.due")) == ["Nap until 15:00"] and tab.count(css(".served")) == 0
   wait(10s)
   expect tab.texts(css(".duty")) == ["Dinner at 17:30"] and tab.count(css(".due")) == 0
   wait(8s)
-  expect tab.texts(css(".duty.due")) == ["Dinner until 18:30"]
+  expect tab.texts(css(".duty.due")) == ["Dinner until 18:30"] and tab.count(css(".served")) == 1
   wait(2s)
   expect tab.texts(css(".duty")) == ["Done for today"]
 }

@@ -33,21 +33,25 @@ test "the player can't spend Erwin's peeks, and he doesn't spend the player's" {
   expect peeks_left(tab) == 14.0
 }
 
-// A quarter of 120 is 30, give or take 5. This is what shows that the page rolls a real die.
-test "peeks at a displayed 25% find the cat awake about a quarter of the time" {
-  set_time_limit(120s)
+// Of 120 peeks, Mochi should be awake in 30 and Fizz in 90, give or take 5. If the two shared a
+// die, Mochi could never be awake while Fizz slept.
+test "each cat has a die of its own, which falls as its displayed chance says" {
+  set_time_limit(180s)
   tab = open_quietly()
   tab.set_frame_rate(20)
+  tab.click(css("[role=tab]:nth-child(4)"))
   tab.click("2×")
-  var found_awake = 0
+  var answers = List<(Bool, Bool)>()
   for _ in 0..120 {
     tab.press_in("Start the day", "space")
     wait(1500ms)
-    expect awake_percent(tab, "Mochi") == 25.0
+    expect tab.texts(css(".chance.awake")) == ["25% awake", "75% awake"]
     tab.press("space")
-    if awake_percent(tab, "Mochi") == 100.0 { found_awake += 1 }
+    answers.push((awake_percent(tab, "Mochi") == 100.0, awake_percent(tab, "Fizz") == 100.0))
     tab.press("r")
   }
 
-  expect 18 <= found_awake <= 42
+  expect 18 <= answers.count(((mochi, _)) => mochi) <= 42
+  expect 78 <= answers.count(((_, fizz)) => fizz) <= 102
+  expect answers.has((true, false))
 }

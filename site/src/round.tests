@@ -94,3 +94,19 @@ test "the benchmark for never peeking is just what that scores" {
   round.finish()
   expect round.scorecard().score == round.benchmarks.idle
 }
+
+test "stars go by what was earned, and not by the score" {
+  var start = Round(two_cats(1))
+  mark = start.erwins_next_peek() else panic("a peek is worth something here")
+  start.advance(mark - start.day.now)
+  var stars_by_score = Set<Int>()
+  for rolls in [(0, 0), (0, 99), (99, 0), (99, 99)] {
+    var round = copy start
+    expect round.peek([rolls.0, rolls.1])
+    round.finish()
+    expect round.stars() == 3
+    stars_by_score.add(round.benchmarks.stars_for(round.scorecard().score))
+  }
+
+  expect stars_by_score.has(0)
+}

@@ -1,6 +1,6 @@
 import test_tabs { BrowserTab, css, wait }
 import ./clock { at }
-import ./reading { arrow_degrees, attribute_of, number_in, open_quietly }
+import ./reading { arrow_degrees, attribute_of, awake_percent, number_in, open_quietly }
 
 with test_tabs
 
@@ -59,4 +59,35 @@ test "appointments are drawn at their times" {
   dinner = tab.bounding_box(css(".booking.awake"))
   hour = lane.width / 7.0
   expect dinner.x.is_near(lane.x + 5.5 * hour, 1.0) and dinner.width.is_near(hour, 1.0)
+}
+
+// The cats turn 60°, 90° and 120° an hour. The points are averages of sin² or cos², by calculus.
+test "each of three lanes has its own cat's wave and points" {
+  tab = open_quietly()
+  tab.set_frame_rate(20)
+  tab.click(css("[role=tab]:nth-child(6)"))
+  lanes = [1, 2, 3].map(number => ".lane:nth-child({number})")
+  expect lanes.map(lane => y_at(tab, "{lane} .forecast", at(9)) else -1.0) == [750.0, 500.0, 250.0]
+  tab.click("2×")
+  tab.click("Start the day")
+  wait(19s)
+  expect lanes.map(lane => y_at(tab, "{lane} .history", at(9)) else -1.0) == [750.0, 500.0, 250.0]
+  expect tab.texts(css(".booking b")).join(" ") == "82 50 26 50 18 50 50 9 71"
+  expect tab.texts(css(".score dd")) == ["406"]
+}
+
+test "a peek's mark stays at its time, while the wave's tip moves on" {
+  tab = open_quietly()
+  tab.click("Start the day")
+  wait(3s)
+  tab.click("Peek")
+  wait(3s)
+  tab.click("Pause")
+  (lane, plot, tip) =
+    (tab.bounding_box(css(".lane")), tab.bounding_box(css(".plot")), tab.bounding_box(css(".tip")))
+  hour = lane.width / 7.0
+  expect tab.bounding_box(css(".peek-mark")).x.is_near(lane.x + hour, 3.0)
+  expect (tip.x + tip.width / 2.0).is_near(lane.x + 2.0 * hour, 3.0)
+  tip_percent = 100.0 - 100.0 * (tip.y + tip.height / 2.0 - plot.y) / plot.height
+  expect tip_percent.is_near(awake_percent(tab, "Mochi"), 1.0)
 }
