@@ -2,6 +2,9 @@
 import icons { Icon }
 import ./game { Speed }
 
+// Some screen readers act out a press just before their click, and the two are one peek.
+const echo_ms = 100.0
+
 pub view Controls() {
   <div class="controls">
     <Allowance left={game.day.peeks_left()} total={game.day.level.allowance}/>
@@ -20,10 +23,21 @@ view Allowance(left: Size, total: Size) {
 }
 
 // A peek happens as the button goes down, since the chances have moved on by the time that it
-// comes up. A click with no count comes from a keyboard or a screen reader, which send nothing
-// else.
+// comes up. A click with no count comes from a keyboard or a screen reader.
 view PeekButton() {
+  var pressed_at: F64? = none
   live label = if game.day.peeks_left() == 0 { "No peeks left" } else { "Peek" }
+
+  fn press(event: PointerEvent) {
+    if event.button != 0 { return }
+    @pressed_at = event.time_stamp
+    game.peek()
+  }
+
+  fn click(event: PointerEvent) {
+    is_echo = @pressed_at is some(time) and event.time_stamp - time < echo_ms
+    if event.click_count == 0 and not is_echo { game.peek() }
+  }
 
   if game.phase == :ready {
     <button class="primary big" autofocus on.click={game.start(:player)}>
@@ -36,8 +50,8 @@ view PeekButton() {
       class="primary big"
       autofocus
       aria-disabled={not game.can_peek}
-      on.pointerdown={if event.button == 0 { game.peek() }}
-      on.click={if event.click_count == 0 { game.peek() }}
+      on.pointerdown={press(event)}
+      on.click={click(event)}
     >
       <Icon name={icons.eye}/>{@label}
     </button>

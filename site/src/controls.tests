@@ -97,3 +97,11 @@ test "starting over gives back the peeks and the morning" {
   expect peeks_left(tab) == 14.0 and awake_percent(tab, "Mochi") == 0.0
   expect tab.texts(css("time")) == ["12:00"] and tab.is_focused("Start the day")
 }
+
+// Enter sends a click with no count, as a screen reader does.
+test "a click with no count is one peek, with or without a press just before it" {
+  tab = one_second_in()
+  if each(true, false) { tab.fire_event("Peek", "pointerdown") }
+  tab.press("enter")
+  expect peeks_left(tab) == 13.0
+}
