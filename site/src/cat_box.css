@@ -1,4 +1,10 @@
-svg { display: block; width: 100%; overflow: visible; stroke-linecap: round; stroke-linejoin: round }
+svg {
+  display: block;
+  width: 100%;
+  overflow: visible;
+  stroke-linecap: round;
+  stroke-linejoin: round;
+}
 
 .ginger { --fur: #f3a04b; --stripe: #cf7227; --bib: #ffe6c4; --eye: #d9f08a }
 .smoke { --fur: #9aa2bb; --stripe: #6b7391; --bib: #e6e9f5; --eye: #ffd66b }
@@ -26,7 +32,12 @@ svg { display: block; width: 100%; overflow: visible; stroke-linecap: round; str
 @media (prefers-reduced-motion: no-preference) {
   .peeked .flap { animation: lift 450ms ease-in }
   .peeked .beam { animation: shine 450ms ease-in }
-  .breathing { transform-origin: 130px 223px; animation: breathe 1.8s ease-in-out infinite alternate }
+
+  .breathing {
+    transform-origin: 130px 223px;
+    animation: breathe 1.8s ease-in-out infinite alternate;
+  }
+
   .swishing { transform-origin: 148px 215px; animation: swish 1.1s ease-in-out infinite alternate }
   .snore { animation: drift 1.8s ease-in-out infinite alternate }
   .snore.later { animation-delay: -0.9s }

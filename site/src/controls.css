@@ -1,5 +1,16 @@
 /* The controls stay in reach in a window that is too short for the whole page. */
-.controls { position: sticky; z-index: 3; bottom: 0; margin: -8px 0; padding: 8px 0; background: var(--night); display: grid; grid-template-columns: 1fr auto 1fr; gap: 10px 20px; align-items: center }
+.controls {
+  position: sticky;
+  z-index: 3;
+  bottom: 0;
+  margin: -8px 0;
+  padding: 8px 0;
+  background: var(--night);
+  display: grid;
+  grid-template-columns: 1fr auto 1fr;
+  gap: 10px 20px;
+  align-items: center;
+}
 
 .big {
   width: 260px;

@@ -4,7 +4,14 @@ svg { display: block; width: 100%; overflow: visible }
 .rim { fill: none; stroke: #6d67a6; stroke-width: 2 }
 .notch { stroke: #6d67a6 }
 .pole { fill: var(--tone) }
-.emblem { fill: var(--tone); stroke: var(--tone); stroke-width: 2; stroke-linecap: round; opacity: 0.45 }
+
+.emblem {
+  fill: var(--tone);
+  stroke: var(--tone);
+  stroke-width: 2;
+  stroke-linecap: round;
+  opacity: 0.45;
+}
 
 .gauge { fill: var(--night); stroke: #6d67a6 }
 .level { fill: var(--awake) }
@@ -18,7 +25,13 @@ svg { display: block; width: 100%; overflow: visible }
   stroke-linejoin: round;
 }
 
-.ripple { fill: none; stroke: var(--tone); stroke-width: 3; opacity: 0; animation: ripple 500ms ease-out }
+.ripple {
+  fill: none;
+  stroke: var(--tone);
+  stroke-width: 3;
+  opacity: 0;
+  animation: ripple 500ms ease-out;
+}
 
 @keyframes ripple {
   from { opacity: 1 }

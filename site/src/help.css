@@ -2,5 +2,12 @@
 h2 { font-size: 1.6rem; outline: none }
 h3 { margin: 14px 0 4px; color: var(--awake); font-size: 1.1rem }
 p { line-height: 1.55 }
-.parts { display: grid; grid-template-columns: repeat(auto-fit, minmax(250px, 1fr)); gap: 0 32px; margin-bottom: 16px }
+
+.parts {
+  display: grid;
+  grid-template-columns: repeat(auto-fit, minmax(250px, 1fr));
+  gap: 0 32px;
+  margin-bottom: 16px;
+}
+
 .parts :global(.shortcuts) { margin-top: 16px }

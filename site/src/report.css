@@ -20,20 +20,48 @@ dd { font-size: 3.2rem; font-weight: 700; line-height: 1.1 }
 dt { color: inherit }
 .earned { color: var(--earned) }
 .luck { color: var(--luck) }
-.score dd::before { content: "="; position: absolute; left: 0; transform: translateX(-50%); color: var(--faint-ink); font-weight: 400 }
+
+.score dd::before {
+  content: "=";
+  position: absolute;
+  left: 0;
+  transform: translateX(-50%);
+  color: var(--faint-ink);
+  font-weight: 400;
+}
 
 .ruler { position: relative; margin-top: 20px; padding: 44px 0 38px; font-size: 0.8rem }
-.track { position: relative; height: 30px; border-radius: 6px; overflow: hidden; background: var(--night) }
+
+.track {
+  position: relative;
+  height: 30px;
+  border-radius: 6px;
+  overflow: hidden;
+  background: var(--night);
+}
+
 .track > div { position: absolute; inset-block: 0 }
 .earned-bar { background: var(--earned) }
 .track > .luck-bar { inset-block: 8px; background: var(--luck) }
-.track > .lost { background: repeating-linear-gradient(135deg, var(--luck) 0 4px, var(--night) 4px 7px) }
+
+.track > .lost {
+  background: repeating-linear-gradient(135deg, var(--luck) 0 4px, var(--night) 4px 7px);
+}
 
 .benchmark { position: absolute; z-index: 1; bottom: 38px; padding: 0 6px; white-space: nowrap }
 .idle { top: 22px; border-left: 1px solid }
 .erwin { top: 2px; border-right: 1px solid }
 
-.star-mark { position: absolute; bottom: 0; display: grid; transform: translateX(-50%); color: var(--faint-ink); line-height: 1.3; text-align: center }
+.star-mark {
+  position: absolute;
+  bottom: 0;
+  display: grid;
+  transform: translateX(-50%);
+  color: var(--faint-ink);
+  line-height: 1.3;
+  text-align: center;
+}
+
 .reached { color: var(--earned) }
 
 @media (prefers-reduced-motion: no-preference) {

@@ -1,5 +1,14 @@
 .scenery { flex: none; width: 150px }
-.skylight { align-self: center; margin-bottom: 40px; overflow: hidden; border: 6px solid #5a5294; border-radius: 75px 75px 4px 4px; opacity: 0.85 }
+
+.skylight {
+  align-self: center;
+  margin-bottom: 40px;
+  overflow: hidden;
+  border: 6px solid #5a5294;
+  border-radius: 75px 75px 4px 4px;
+  opacity: 0.85;
+}
+
 .skylight svg { display: block; width: 100% }
 .bars { stroke: #5a5294; stroke-width: 5 }
 

@@ -18,7 +18,14 @@
 /* A finger on the stage is a peek, so it mustn't also begin a scroll or a zoom. */
 .pressable { cursor: pointer; touch-action: none }
 
-.latest { position: absolute; inset: auto 8px 5px; color: var(--faint-ink); font-size: 0.85rem; text-align: center }
+.latest {
+  position: absolute;
+  inset: auto 8px 5px;
+  color: var(--faint-ink);
+  font-size: 0.85rem;
+  text-align: center;
+}
+
 .latest b { color: var(--luck) }
 
 .station {
@@ -29,7 +36,16 @@
   min-width: 0;
 }
 
-header { grid-area: name; display: flex; flex-wrap: wrap; gap: 4px 10px; align-items: center; align-content: end; justify-content: center }
+header {
+  grid-area: name;
+  display: flex;
+  flex-wrap: wrap;
+  gap: 4px 10px;
+  align-items: center;
+  align-content: end;
+  justify-content: center;
+}
+
 h3 { font-size: 1.3rem }
 .box { grid-area: box; padding-bottom: 12px }
 .dial { grid-area: dial; align-self: end; padding-bottom: 24px }
@@ -54,7 +70,12 @@ h3 { font-size: 1.3rem }
 
 /* Where there's no room for each dial beside its box, it goes above it. */
 @media (max-width: 960px) {
-  .stage:not(.cats-1) .station { grid-template: "name" auto "dial" auto "box" auto / minmax(0, 1fr); flex-basis: 160px; justify-items: center }
+  .stage:not(.cats-1) .station {
+    grid-template: "name" auto "dial" auto "box" auto / minmax(0, 1fr);
+    flex-basis: 160px;
+    justify-items: center;
+  }
+
   .stage:not(.cats-1) header { flex-direction: column; gap: 2px }
   .stage:not(.cats-1) .dial { width: 100%; max-width: 130px; padding: 4px 0 0 }
   .stage:not(.cats-1) .box { width: 100%; max-width: 100px }

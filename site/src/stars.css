@@ -1,3 +1,12 @@
 .stars { display: inline-flex; gap: 0.05em }
-svg { width: 1em; height: 1em; fill: var(--line); stroke: var(--line); stroke-width: 2; stroke-linejoin: round }
+
+svg {
+  width: 1em;
+  height: 1em;
+  fill: var(--line);
+  stroke: var(--line);
+  stroke-width: 2;
+  stroke-linejoin: round;
+}
+
 .won { fill: var(--earned); stroke: var(--earned) }

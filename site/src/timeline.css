@@ -7,18 +7,57 @@
 .hours { height: 26px; font-size: 0.8rem }
 .hours > * { position: absolute; top: 1px; padding: 1px 7px; transform: translateX(-50%) }
 .hour { color: var(--faint-ink) }
-time { border-radius: 99px; background: var(--ink); color: var(--night); font-weight: 700; box-shadow: 0 0 8px 10px var(--panel) }
+
+time {
+  border-radius: 99px;
+  background: var(--ink);
+  color: var(--night);
+  font-weight: 700;
+  box-shadow: 0 0 8px 10px var(--panel);
+}
 
 .lanes { display: grid; gap: 6px }
 .lane { height: var(--lane-height); border-radius: 6px; background: var(--night) }
-.owner { position: absolute; top: 50%; right: 100%; padding-right: 12px; transform: translateY(-50%); font-weight: 600 }
+
+.owner {
+  position: absolute;
+  top: 50%;
+  right: 100%;
+  padding-right: 12px;
+  transform: translateY(-50%);
+  font-weight: 600;
+}
 
 /* An appointment glows along the edge where it wants the wave, and has its label at the other. */
-.booking { position: absolute; inset-block: 0; display: flex; justify-content: center; padding: 3px 0; color: var(--tone); container-type: inline-size }
+.booking {
+  position: absolute;
+  inset-block: 0;
+  display: flex;
+  justify-content: center;
+  padding: 3px 0;
+  color: var(--tone);
+  container-type: inline-size;
+}
+
 .booking.awake { align-items: end; border-top: 3px solid; --away: bottom }
 .booking.asleep { align-items: start; border-bottom: 3px solid; --away: top }
-.booking { background: linear-gradient(to var(--away), color-mix(in srgb, var(--tone) 45%, transparent), color-mix(in srgb, var(--tone) 10%, transparent)) }
-.booking p { z-index: 1; display: flex; align-items: center; gap: 4px; font-size: 0.8rem; white-space: nowrap; padding: 0 6px; border-radius: 99px; background: #14122bcc }
+
+.booking {
+  background: linear-gradient(to var(--away), color-mix(in srgb, var(--tone) 45%, transparent), color-mix(in srgb, var(--tone) 10%, transparent));
+}
+
+.booking p {
+  z-index: 1;
+  display: flex;
+  align-items: center;
+  gap: 4px;
+  font-size: 0.8rem;
+  white-space: nowrap;
+  padding: 0 6px;
+  border-radius: 99px;
+  background: #14122bcc;
+}
+
 .booking b { color: var(--ink) }
 
 @container (max-width: 112px) {
@@ -35,17 +74,49 @@ time { border-radius: 99px; background: var(--ink); color: var(--night); font-we
 
 .plot { position: absolute; inset: 7px 0 }
 .plot svg { display: block; width: 100%; height: 100%; overflow: visible }
-polyline { fill: none; stroke: var(--ink); stroke-linejoin: round; vector-effect: non-scaling-stroke }
+
+polyline {
+  fill: none;
+  stroke: var(--ink);
+  stroke-linejoin: round;
+  vector-effect: non-scaling-stroke;
+}
+
 .history { stroke-width: 2.5 }
 .forecast { stroke-width: 1.5; stroke-dasharray: 4 5; opacity: 0.65 }
-.tip { position: absolute; z-index: 2; width: 11px; height: 11px; border-radius: 50%; background: white; box-shadow: 0 0 10px white; transform: translate(-50%, -50%) }
+
+.tip {
+  position: absolute;
+  z-index: 2;
+  width: 11px;
+  height: 11px;
+  border-radius: 50%;
+  background: white;
+  box-shadow: 0 0 10px white;
+  transform: translate(-50%, -50%);
+}
 
 .now, .peek-mark { position: absolute; inset-block: 0; border-left: 1px solid }
 .now { top: -5px; border-color: var(--ink) }
 .peek-mark { border-color: #ffffff2b }
 
-.legend { display: flex; flex-wrap: wrap; gap: 2px 20px; margin-top: 8px; color: var(--faint-ink); font-size: 0.8rem }
-.so-far::before, .ahead::before { content: ""; display: inline-block; width: 22px; margin-right: 6px; vertical-align: middle }
+.legend {
+  display: flex;
+  flex-wrap: wrap;
+  gap: 2px 20px;
+  margin-top: 8px;
+  color: var(--faint-ink);
+  font-size: 0.8rem;
+}
+
+.so-far::before, .ahead::before {
+  content: "";
+  display: inline-block;
+  width: 22px;
+  margin-right: 6px;
+  vertical-align: middle;
+}
+
 .so-far::before { border-top: 2.5px solid var(--ink) }
 .ahead::before { border-top: 1.5px dashed }
 .aim { margin-left: auto }
@@ -57,7 +128,15 @@ polyline { fill: none; stroke: var(--ink); stroke-linejoin: round; vector-effect
   .lanes-3 { --lane-height: 40px }
   .hours { font-size: 0.7rem; height: 22px }
   .hour:nth-child(even), .aim { display: none }
-  .owner { right: calc(100% + 3px); padding: 0; font-size: 0.65rem; writing-mode: vertical-rl; transform: translateY(-50%) rotate(180deg) }
+
+  .owner {
+    right: calc(100% + 3px);
+    padding: 0;
+    font-size: 0.65rem;
+    writing-mode: vertical-rl;
+    transform: translateY(-50%) rotate(180deg);
+  }
+
   .booking p { padding: 0 3px; font-size: 0.7rem }
   .legend { margin-top: 4px; font-size: 0.7rem }
 }
