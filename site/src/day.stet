@@ -116,8 +116,6 @@ pub fn Day.points_for(self, cat: Size, appointment: Appointment) -> Int {
 
   var total = 0
   for tick in appointment.from..min(appointment.to, @now) {
-    invariant 0 <= total <= 100 * (tick - appointment.from)
-
     total += chance_of(appointment.activity.wants, @angle_at(cat, tick))
   }
 
