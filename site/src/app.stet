@@ -3,6 +3,7 @@ import icons { Icon }
 import widgets/tabs
 import ./briefing { Briefing }
 import ./controls { Controls }
+import ./day { Day }
 import ./game
 import ./help { Help }
 import ./keys
@@ -12,6 +13,9 @@ import ./shelf { Shelf }
 import ./sound
 import ./stage { Stage }
 import ./timeline { Timeline }
+
+// Every handler and task has to peek by this one route, which rolls the dice fairly.
+claim never uses Day.peek except [game.open_the_flaps]
 
 view Page() {
   var shows_help = false

@@ -1,7 +1,7 @@
 // The round that's on the screen, and everything that can change it.
-import ./arrow { Roll }
 import ./boxes
 import ./clock { Tick }
+import ./dice
 import ./progress
 import ./round { Round }
 import ./sound
@@ -73,7 +73,11 @@ pub fn peek() {
 
 // No time passes here, so the chances are those of the frame that's on the screen.
 fn open_the_flaps() {
-  rolls: List<Roll> = @day.level.cats.map(_ => Random.below(100))
+  // A peek goes by one fresh throw of the dice, which is never altered or thrown again.
+  claim before Round.peek(_, given) { last dice.roll returned thrown and given == thrown }
+  claim dice.roll.calls.size == 1 and Round.peek.calls.size == 1
+
+  rolls = dice.roll(@day.level.cats.size)
   if @round.peek(rolls) and @day.peeks.last() is some(latest) { sound.play_peek(latest) }
 }
 
