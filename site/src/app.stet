@@ -9,6 +9,7 @@ import ./help { Help }
 import ./keys
 import ./notebook { Notebook }
 import ./report { Report }
+import ./round
 import ./shelf { Shelf }
 import ./sound
 import ./stage { Stage }
@@ -16,6 +17,11 @@ import ./timeline { Timeline }
 
 // Every handler and task has to peek by this one route, which rolls the dice fairly.
 claim never uses Day.peek except [game.open_the_flaps]
+
+// Only the frame loop moves the day on, so a press can't change the chances that it peeks at. The
+// benchmark for never peeking plays a day of its own.
+claim never uses Day.advance except [game.play_frame, round.points_without_peeking]
+claim never uses game.play_frame except [game.keep_time]
 
 view Page() {
   var shows_help = false

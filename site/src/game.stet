@@ -1,6 +1,7 @@
 // The round that's on the screen, and everything that can change it.
 import ./boxes
 import ./clock { Tick }
+import ./day { Day }
 import ./dice
 import ./progress
 import ./round { Round }
@@ -68,6 +69,8 @@ pub fn toggle_pause() {
 pub fn set_speed(chosen: Speed) { @speed = chosen }
 
 pub fn peek() {
+  claim Round.peek.calls.size <= 1
+
   if @can_peek { open_the_flaps() }
 }
 
@@ -76,6 +79,7 @@ fn open_the_flaps() {
   // A peek goes by one fresh throw of the dice, which is never altered or thrown again.
   claim before Round.peek(_, given) { last dice.roll returned thrown and given == thrown }
   claim dice.roll.calls.size == 1 and Round.peek.calls.size == 1
+  claim Day.advance never called
 
   rolls = dice.roll(@day.level.cats.size)
   if @round.peek(rolls) and @day.peeks.last() is some(latest) { sound.play_peek(latest) }
@@ -87,6 +91,13 @@ fn plan_erwins_peek() {
 
 // The day stops for a frame at Erwin's mark, so that his chances are displayed before he peeks.
 fn play_frame(ticks: Size) {
+  // However long the frame took, it's worth ten ticks at the top speed, and one that was left over.
+  proved require ticks <= 11
+  claim before Round.advance(_, amount) { amount <= ticks }
+
+  // A frame moves the day on or peeks, but never both, and never twice.
+  claim Round.advance.calls.size + Round.peek.calls.size <= 1
+
   match @erwins_next_peek {
     some(mark) if mark == @day.now => {
       open_the_flaps()
@@ -95,8 +106,6 @@ fn play_frame(ticks: Size) {
     some(mark) => @round.advance(min(ticks, mark - @day.now))
     none => @round.advance(ticks)
   }
-
-  if @day.is_over() and @watcher == :player { progress.record(@day.level.title, @round.stars()) }
 }
 
 task keep_time {
@@ -104,11 +113,14 @@ task keep_time {
 
   var last_frame = await Window.next_frame(), ticks_owed = 0.0
   loop {
+    invariant ticks_owed <= 1.0
+
     now = await Window.next_frame()
     ticks_owed += min(now - last_frame, longest_frame_ms) / 1000.0 * @speed.ticks_per_second
     last_frame = now
     play_frame(ticks_owed.to_int() else panic("a frame's length is a number"))
     ticks_owed -= ticks_owed.floor()
+    if @day.is_over() and @watcher == :player { progress.record(@day.level.title, @round.stars()) }
   }
 }
 

@@ -1,5 +1,7 @@
-import test_tabs { BrowserTab, css, wait }
-import ./reading { attribute_of, awake_percent, number_in, peeks_left, open_quietly }
+import test_tabs { BrowserTab, becomes_true, css, wait }
+import ./reading {
+  arrow_degrees, attribute_of, awake_percent, number_in, peeks_left, open_quietly, start_day,
+}
 
 with test_tabs
 
@@ -54,4 +56,63 @@ test "each cat has a die of its own, which falls as its displayed chance says" {
   expect 18 <= answers.count(((mochi, _)) => mochi) <= 42
   expect 78 <= answers.count(((_, fizz)) => fizz) <= 102
   expect answers.has((true, false))
+}
+
+// What one frame shows of the first box. The wave ends at the very tick that's being shown, which
+// is finer than the clock or a whole percentage.
+data Frame { tick: F64, degrees: F64, awake: F64, peeks_left: F64, latest: Text }
+
+fn frame_of(tab: BrowserTab) -> Frame {
+  (_, some(tip)) = attribute_of(tab, ".history", "points").cut_last(' ') else panic("it's a line")
+  Frame {
+    tick: number_in(tip.cut(',').0),
+    degrees: arrow_degrees(tab, "Mochi"),
+    awake: awake_percent(tab, "Mochi"),
+    peeks_left: peeks_left(tab),
+    latest: tab.texts(css(".latest"))[0],
+  }
+}
+
+fn expect_one_peek_as_shown(earlier: Frame, later: Frame) {
+  expect later.peeks_left == earlier.peeks_left - 1.0
+  expect later.tick == earlier.tick and [0.0, 180.0].has(later.degrees)
+  expect later.latest.contains(
+    if later.degrees == 180.0 {
+      "Mochi awake ({earlier.awake.to_fixed(0)}% chance)"
+    } else {
+      "Mochi asleep ({(100.0 - earlier.awake).to_fixed(0)}% chance)"
+    }
+  )
+}
+
+test "while the day runs, a press peeks at the very tick and chance that were on the screen" {
+  target = each(none, some(css(".stage")), some(css("button.big")))
+  tab = start_day()
+  for pause in [1s, 3310ms] {
+    wait(pause)
+    if target is some(pressed) { tab.hover(pressed) }
+    earlier = frame_of(tab)
+    if target is none { tab.key_down("space") } else { tab.pointer_down() }
+    expect_one_peek_as_shown(earlier, frame_of(tab))
+    if target is none { tab.key_up("space") } else { tab.pointer_up() }
+  }
+}
+
+// `becomes_true` looks after every frame, where a loop of waits would miss some. At 30 frames a
+// second, a frame seldom ends on one of Erwin's marks by itself.
+test "Erwin's chances are on the screen for a frame before he peeks at them" {
+  set_time_limit(120s)
+  tab = watch_erwin()
+  tab.set_frame_rate(30)
+  tab.click("2×")
+  var frames = List<Frame>()
+  expect becomes_true(20s, () => {
+    frames.push(frame_of(tab))
+    peeks_left(tab) == 10.0
+  })
+
+  for index in 1..frames.size {
+    (earlier, later) = (frames[index - 1], frames[index])
+    if later.peeks_left != earlier.peeks_left { expect_one_peek_as_shown(earlier, later) }
+  }
 }
