@@ -22,6 +22,7 @@ pub type Day { pub readonly level: Level, pub readonly now: Tick, pub readonly p
 
 pub fn Day.new(take level: Level) -> Day {
   claim identical(result.level, level) and result.now == level.opens and result.peeks.is_empty()
+  claim every cat in 0..level.cats.size { result.angle(cat) == State.asleep.angle }
 
   Day { now: level.opens, level, peeks: [] }
 }
@@ -39,16 +40,29 @@ pub fn Day.can_peek(self) -> Bool { @peeks_left() > 0 and not @is_over() }
 // Where a cat's arrow was at `tick`, after any peek at that tick. For a tick that's still to come,
 // it's where the arrow will be if nobody peeks.
 pub fn Day.angle_at(self, cat: Size, tick: Tick) -> Angle {
+  require cat < @level.cats.size, tick >= @level.opens
+  claim never panics
+
   match @peeks.last_where(peek => peek.at <= tick) {
     some(peek) => @level.cats[cat].angle_after(peek.sightings[cat].found, tick - peek.at)
     none => @level.cats[cat].angle_after(:asleep, tick - @level.opens)
   }
 }
 
-pub fn Day.angle(self, cat: Size) -> Angle { @angle_at(cat, @now) }
+pub fn Day.angle(self, cat: Size) -> Angle {
+  require cat < @level.cats.size
+  claim never panics
+
+  @angle_at(cat, @now)
+}
 
 // This is the chance that the page displays.
-pub fn Day.chance(self, cat: Size, state: State) -> Percent { chance_of(state, @angle(cat)) }
+pub fn Day.chance(self, cat: Size, state: State) -> Percent {
+  require cat < @level.cats.size
+  claim never panics
+
+  chance_of(state, @angle(cat))
+}
 
 // Looks away for `ticks`, or until the day is over.
 pub fn Day.advance(edit self, ticks: Size) {
@@ -63,6 +77,13 @@ pub fn Day.advance(edit self, ticks: Size) {
   // Put another way, it never goes backward, or more than 0.6° in a tick.
   claim every cat in 0..@level.cats.size {
     (@angle(cat) - (old self).angle(cat)).floor_mod(full_turn) <= 6 * ticks
+  }
+
+  // Looking away changes neither the past nor the forecast, so the forecast comes true.
+  claim every cat in 0..@level.cats.size {
+    every tick in @level.opens..=@level.closes {
+      @angle_at(cat, tick) == (old self).angle_at(cat, tick)
+    }
   }
 
   @now += min(ticks, @level.closes - @now)
@@ -90,6 +111,11 @@ pub fn Day.peek(edit self, rolls: [Roll]) -> Bool {
     }
   }
 
+  // A peek never rewrites where an arrow has been, which is what the points go by.
+  claim every cat in 0..rolls.size {
+    every tick in @level.opens..@now { @angle_at(cat, tick) == (old self).angle_at(cat, tick) }
+  }
+
   // Nobody is ever shown an answer that the page said had no chance.
   claim if result {
     every cat in 0..rolls.size {
@@ -114,6 +140,11 @@ pub fn Day.points_for(self, cat: Size, appointment: Appointment) -> Int {
   claim 0 <= result <= points_per_appointment
   claim if @now <= appointment.from { result == 0 }
 
+  // It's the average over the whole appointment, to the nearest point. Ticks to come count as 0.
+  spec gathered = range_list(appointment.from, min(appointment.to, @now))
+    .sum(tick => chance_of(appointment.activity.wants, @angle_at(cat, tick)))
+  claim 2 * (result * appointment.length() - gathered).abs() <= appointment.length()
+
   var total = 0
   for tick in appointment.from..min(appointment.to, @now) {
     total += chance_of(appointment.activity.wants, @angle_at(cat, tick))
@@ -123,6 +154,10 @@ pub fn Day.points_for(self, cat: Size, appointment: Appointment) -> Int {
 }
 
 pub fn Day.points(self) -> Int {
+  claim result == range_list(0, @level.cats.size)
+    .sum(cat => @level.cats[cat].schedule.sum(appointment => @points_for(cat, appointment)))
+  claim 0 <= result <= @level.most_points()
+
   var total = 0
   for index, cat in @level.cats {
     total += cat.schedule.sum(appointment => @points_for(index, appointment))
