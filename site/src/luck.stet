@@ -8,9 +8,17 @@ import ./planner { Planner, expected, likelihoods }
 
 // Luck is kept in whole ten-thousandths of a point, so that its fairness is exact.
 pub type Luck = Int
-const luck_per_point = 10_000.0
+pub const luck_per_point = 10_000
 
-pub fn in_points(luck: Luck) -> F64 { F64(luck) / luck_per_point }
+pub fn in_points(luck: Luck) -> F64 { F64(luck) / F64(luck_per_point) }
+
+// A half goes away from zero, so that rounding favors neither good luck nor bad.
+pub fn in_whole_points(luck: Luck) -> Int {
+  points = (luck.abs() + luck_per_point / 2) / luck_per_point
+  if luck < 0 { -points } else { points }
+}
+
+expect [-5000, -4999, 4999, 5000, 25_000].map(in_whole_points) == [-1, 0, 0, 1, 3]
 
 // `stake` is how much better it would be to find the cat awake, in hundredths of a point.
 fn luck_of_sighting(sighting: Sighting, stake: i32) -> Luck {

@@ -1,9 +1,9 @@
 // A day together with its reckoning: each peek's luck, and what Erwin would do next.
-import ./arrow { Roll }
+import ./arrow { Roll, collapse, turned }
 import ./clock { Tick }
-import ./day { Day }
+import ./day { Day, Sighting }
 import ./level { Level }
-import ./luck { Luck }
+import ./luck { Luck, luck_per_point }
 import ./planner { Planner, outcome_of }
 import ./scorecard { Benchmarks, Scorecard, Stars }
 
@@ -15,7 +15,14 @@ pub type Round {
 }
   claim @lucks.size == @day.peeks.size
 
+  // Each luck is its own peek's, judged with the peeks that were left after it.
+  claim every index, peek in @day.peeks {
+    @lucks[index] == luck.luck_of_peek(@planner, peek, @day.level.allowance - index - 1)
+  }
+
 pub fn Round.new(level: Level) -> Round {
+  claim identical(result.day, Day(level))
+
   planner = Planner(level)
   benchmarks = Benchmarks {
     idle: points_without_peeking(level),
@@ -33,13 +40,48 @@ fn points_without_peeking(level: Level) -> Int {
 
 // Starts the same box afresh, without the work of planning it again.
 pub fn Round.restart(edit self) {
+  claim identical(self, Round { ..old self, day: Day(old @day.level), lucks: [] })
+
   @day = Day(@day.level)
   @lucks = []
 }
 
-pub fn Round.advance(edit self, ticks: Size) { @day.advance(ticks) }
+pub fn Round.advance(edit self, ticks: Size) {
+  // Only the time changes, so looking away spends no peek and brings no luck.
+  claim @day.now == min(old @day.now + ticks, @day.level.closes)
+  claim identical(@day.peeks, old @day.peeks) and identical(@day.level, old @day.level)
+  claim identical(self, Round { ..old self, day: @day })
+
+  // An unwatched arrow never jumps.
+  claim every index, cat in @day.level.cats {
+    @day.angle(index) == turned((old @day).angle(index), cat.rate * (@day.now - old @day.now))
+  }
+
+  @day.advance(ticks)
+}
 
 pub fn Round.peek(edit self, rolls: [Roll]) -> Bool {
+  require rolls.size == @day.level.cats.size
+  claim result == (old @day.peeks.size < @day.level.allowance and @day.now < @day.level.closes)
+  claim if not result { identical(self, old self) }
+  claim @day.now == old @day.now and identical(@day.level, old @day.level)
+  claim identical(self, Round { ..old self, day: @day, lucks: @lucks })
+
+  // It spends one peek, and leaves the earlier ones as they were.
+  claim if result { @day.peeks_left() == old @day.peeks_left() - 1 }
+  claim @day.peeks[..old @day.peeks.size] == old @day.peeks
+
+  // Each arrow snaps to the answer that its own roll gives at the displayed chance.
+  claim if result {
+    every cat, roll in rolls {
+      displayed = (old @day).chance(cat, :awake)
+      found = collapse(displayed, roll)
+      @day.angle(cat) == found.angle
+        and @day.peeks[old @day.peeks.size].sightings[cat]
+          == Sighting { awake_chance: displayed, found }
+    }
+  }
+
   if not @day.peek(rolls) { return false }
   @lucks.push(luck.luck_of_peek(@planner, @day.peeks[@lucks.size], @day.peeks_left()))
   true
@@ -53,9 +95,19 @@ pub fn Round.erwins_next_peek(self) -> Tick? {
 }
 
 pub fn Round.scorecard(self) -> Scorecard {
-  Scorecard(@day.points(), nearest_point(luck.in_points(@lucks.sum())))
+  claim result.score == @day.points()
+
+  // Its luck is the sum of the peeks' luck, to the nearest point.
+  claim 2 * (result.luck * luck_per_point - @lucks.sum()).abs() <= luck_per_point
+
+  Scorecard(@day.points(), luck.in_whole_points(@lucks.sum()))
 }
 
-pub fn Round.stars(self) -> Stars { @benchmarks.stars_for(@scorecard().earned) }
+pub fn Round.stars(self) -> Stars {
+  // Stars go by the points with the luck taken out.
+  claim result == @benchmarks.stars_for(@day.points() - @scorecard().luck)
+
+  @benchmarks.stars_for(@scorecard().earned)
+}
 
 fn nearest_point(points: F64) -> Int { points.round().to_int() else panic("points are a number") }
