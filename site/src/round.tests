@@ -110,3 +110,22 @@ test "stars go by what was earned, and not by the score" {
 
   expect stars_by_score.has(0)
 }
+
+// The score, the odds earned and the stars, for a day in the first box with just one peek.
+fn after_one_peek(tick: Tick, found: State) -> (Int, Int, Stars) {
+  var round = Round(boxes.all[0])
+  round.advance(tick - round.day.now)
+  expect round.peek([if found == :awake { 0 } else { 99 }])
+  expect round.day.peeks[0].sightings[0].found == found
+  round.finish()
+  (round.scorecard().score, round.scorecard().earned, round.stars())
+}
+
+// README.md gives these days. Erwin would have gone on to hold a sleeping Mochi through her
+// nap, so that answer counts as good luck, which a player who stops peeking then wastes.
+test "for a player who isn't Erwin, the dice can move the odds earned more than the score" {
+  expect after_one_peek(at(13), :awake) == (124, 158, 2)
+  expect after_one_peek(at(13), :asleep) == (104, 93, 0)
+  expect after_one_peek(at(12, minute: 20), :awake) == (145, 186, 3)
+  expect after_one_peek(at(12, minute: 20), :asleep) == (66, 65, 0)
+}

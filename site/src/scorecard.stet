@@ -17,7 +17,21 @@ pub fn Benchmarks.stars_for(self, earned: Int) -> Stars {
   claim if earned <= @idle { result == 0 }
   claim if earned >= @erwin > @idle { result == 3 }
 
+  // They come at exactly 35%, 65% and 90% of the way.
+  spec gained = 100 * (earned - @idle)
+  spec way = @erwin - @idle
+  claim if way > 0 {
+    (result >= 1) == (gained >= 35 * way)
+      and (result >= 2) == (gained >= 65 * way)
+      and (result == 3) == (gained >= 90 * way)
+  }
+
   @star_marks().count(mark => earned >= mark)
+}
+
+pub proof fn earning_more_never_costs_a_star(benchmarks: Benchmarks, less: Int, more: Int) {
+  require less <= more
+  claim benchmarks.stars_for(less) <= benchmarks.stars_for(more)
 }
 
 pub type Scorecard { pub readonly score: Int, pub readonly earned: Int, pub readonly luck: Int }
