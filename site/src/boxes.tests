@@ -18,3 +18,13 @@ test "in every box, peeking well is worth at least a third of the points" {
   gain = planner.opening(level.allowance).worth - planner.opening(0).worth
   expect gain > F64(level.most_points()) / 3.0
 }
+
+// Stars are saved by title, so a box that's renamed loses them, and two with one title share them.
+test "each box has a title of its own, which is the one that its stars were saved under" {
+  titles = List.filled_by(strays_index + 1, index => level_of(index, 0).title)
+  expect titles == List.filled_by(strays_index + 1, index => title_of(index))
+  expect titles == [
+    "The watched pot", "Second helpings", "Short rations", "The odd couple", "Shift work",
+    "Herding cats", "The strays",
+  ]
+}

@@ -1,5 +1,5 @@
 // Ways for page tests to read the page back.
-import test_tabs { BrowserTab, css, open_blank_tab }
+import test_tabs { BrowserTab, becomes_true, css, open_blank_tab }
 
 // The number that a text begins with, after any sign, as in "37% awake" or "−12".
 pub fn number_in(text: Str) -> F64 {
@@ -38,4 +38,9 @@ pub fn open_quietly() -> BrowserTab {
   tab.store(:local, "watched-cat-muted", "true")
   tab.visit("/")
   tab
+}
+
+// Lets the day run to the first frame that shows this time, such as "13:00".
+pub fn wait_for_time(tab: BrowserTab, time: Str) {
+  expect becomes_true(1m, () => tab.texts(css("time")) == [time])
 }

@@ -1,5 +1,5 @@
 import test_tabs { BrowserTab, css, role, wait }
-import ./reading { awake_percent, number_in, start_day }
+import ./reading { attribute_of, awake_percent, number_in, start_day, wait_for_time }
 
 with test_tabs
 
@@ -48,6 +48,24 @@ test "a gamble earns its average, and the rest of the score is luck" {
   wait(6s)
   [earned, luck, shown] = figures(tab) else panic("a report has three figures")
   expect earned.is_near(65.0, 1.0) and shown.is_near(score, 1.0) and earned + luck == shown
+}
+
+// These are the two days in round.tests. Going by the score, either would win one star.
+test "the tally has the score, while the stars that are shown and saved go by the odds earned" {
+  tab = start_day()
+  wait_for_time(tab, "13:00")
+  tab.press("space")
+  (earned, luck, score, stars) = if awake_percent(tab, "Mochi") == 100.0 {
+    ("158", "−34", "124", "2 of 3 stars")
+  } else {
+    ("93", "+11", "104", "0 of 3 stars")
+  }
+
+  wait(19s)
+  expect tab.texts(css(".report dd")) == [earned, luck, score]
+  expect tab.texts(css(".tally dd")) == ["{score} / 200", luck]
+  expect attribute_of(tab, ".report .stars", "aria-label") == stars
+  expect attribute_of(tab, "[aria-selected=true] .stars", "aria-label") == stars
 }
 
 test "the notebook has each peek as it was displayed, and its luck adds up to the day's" {

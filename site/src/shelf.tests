@@ -1,5 +1,7 @@
 import test_tabs { BrowserTab, css, open_blank_tab, wait }
-import ./reading { arrow_degrees, attribute_of, awake_percent, peeks_left, start_day, open_quietly }
+import ./reading {
+  arrow_degrees, attribute_of, awake_percent, peeks_left, start_day, open_quietly, wait_for_time,
+}
 
 with test_tabs
 
@@ -62,6 +64,28 @@ test "following the tip wins stars, which outlast a worse day and a reload" {
   expect tab.is_visible("Second helpings") and tab.is_focused("Start the day")
   tab.reload()
   expect stars_on(tab, 1) == won
+}
+
+// In the third box, one peek at 10:00 earns one star, whichever way it falls. All its points are in
+// by 18:00, an hour before the day is over.
+test "only a finished day wins stars, for its own box, and the other boxes keep theirs" {
+  is_finished = each(true, false)
+  tab = open_quietly()
+  tab.store(:local, "watched-cat-progress", `{"stars":{"The watched pot":2,"The strays":3}}`)
+  tab.set_frame_rate(20)
+  tab.click(box(3))
+  tab.click("2×")
+  tab.press_in("Start the day", "space")
+  wait_for_time(tab, "10:00")
+  tab.press("space")
+  wait(13s)
+  expect tab.texts(css("time"))[0].starts_with("18:")
+  if not is_finished { tab.press("r") }
+  wait(1s)
+  tab.reload()
+  for index, stars in [2, 0, if is_finished { 1 } else { 0 }, 0, 0, 0, 3] {
+    expect stars_on(tab, index + 1) == "{stars} of 3 stars"
+  }
 }
 
 test "saved progress that can't be read counts as none" {
