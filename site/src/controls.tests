@@ -16,6 +16,29 @@ test "a double click that starts the day wastes no peek" {
   expect tab.is_visible("Peek") and peeks_left(tab) == 14.0
 }
 
+test "presses are ignored for a day's first 0.4 seconds, and no longer" {
+  tab = open_quietly()
+  tab.press("space")
+  wait(380ms)
+  tab.press("space")
+  expect peeks_left(tab) == 14.0
+  wait(40ms)
+  tab.press("space")
+  expect peeks_left(tab) == 13.0
+}
+
+test "each peek takes one from the count and the pips, down to none" {
+  tab = one_second_in()
+  for spent in 1..=15 {
+    tab.press("space")
+    expect peeks_left(tab) == F64(max(14 - spent, 0))
+    expect tab.count(css(".pips .spent")) == min(spent, 14) and tab.count(css(".pips span")) == 14
+    expect tab.count(css(".peek-mark")) == min(spent, 14)
+  }
+
+  expect tab.is_visible("No peeks left")
+}
+
 test "Space starts the day, and then peeks wherever the focus is" {
   tab = open_quietly()
   tab.press("space")

@@ -28,6 +28,34 @@ test "the last box has three cats at three rates, and one peek snaps them all" {
   expect cats.all(cat => [0.0, 180.0].has(arrow_degrees(tab, cat))) and peeks_left(tab) == 13.0
 }
 
+// The cats reach 40°, 60° and 80°, so no two of these six chances are alike.
+test "each of three cats is drawn with its own chances, which are those that a peek reports" {
+  tab = open_quietly()
+  tab.set_frame_rate(20)
+  tab.click(box(6))
+  tab.press("space")
+  wait_for_time(tab, "8:40")
+  cats = [("Mochi", 12), ("Pepper", 25), ("Fizz", 41)]
+  for (cat, awake) in cats {
+    station = "[aria-label={cat}]"
+    expect tab.texts(css("{station} .chance")) == ["{awake}% awake", "{100 - awake}% asleep"]
+    expect attribute_of(tab, "{station} .sitting", "opacity") == "0.{awake}"
+    expect attribute_of(tab, "{station} .sleeping", "opacity") == "0.{100 - awake}"
+  }
+
+  tab.press("space")
+  for (cat, awake) in cats {
+    (found, chance) = if arrow_degrees(tab, cat) == 180.0 {
+      ("awake", awake)
+    } else {
+      ("asleep", 100 - awake)
+    }
+
+    expect tab.has_text(css(".latest"), "{cat} {found} ({chance}% chance)")
+    expect tab.count(css("[aria-label={cat}] .ripple.{found}")) == 1
+  }
+}
+
 test "choosing another box abandons the day, but choosing the same one doesn't" {
   tab = start_day()
   wait(1s)
