@@ -35,6 +35,17 @@ test "the player can't spend Erwin's peeks, and he doesn't spend the player's" {
   expect peeks_left(tab) == 14.0
 }
 
+// His first peek in this box is due at 12:15.
+test "a peek that Erwin had planned isn't made on the player's day" {
+  tab = watch_erwin()
+  wait(600ms)
+  expect peeks_left(tab) == 14.0
+  tab.press("r")
+  tab.press_in("Start the day", "space")
+  wait(2s)
+  expect peeks_left(tab) == 14.0 and tab.is_visible("Peek")
+}
+
 // Of 120 peeks, Mochi should be awake in 30 and Fizz in 90, give or take 5. If the two shared a
 // die, Mochi could never be awake while Fizz slept.
 test "each cat has a die of its own, which falls as its displayed chance says" {

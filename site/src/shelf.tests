@@ -116,6 +116,25 @@ test "only a finished day wins stars, for its own box, and the other boxes keep 
   }
 }
 
+test "a worse day that ends later in another tab doesn't take a star away" {
+  set_time_limit(120s)
+  (better, worse) = (open_quietly(), open_quietly())
+  for tab in [better, worse] {
+    tab.set_frame_rate(20)
+    tab.click(box(3))
+    tab.click("2×")
+    tab.press_in("Start the day", "space")
+    wait(500ms)
+  }
+
+  wait_for_time(better, "10:00")
+  better.press("space")
+  wait(16s)
+  expect attribute_of(worse, ".report .stars", "aria-label") == "0 of 3 stars"
+  worse.reload()
+  expect stars_on(better, 3) == "1 of 3 stars" and stars_on(worse, 3) == "1 of 3 stars"
+}
+
 test "saved progress that can't be read counts as none" {
   tab = open_blank_tab()
   (saved, stars) =

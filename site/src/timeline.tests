@@ -1,6 +1,8 @@
 import test_tabs { BrowserTab, css, wait }
 import ./clock { at }
-import ./reading { arrow_degrees, attribute_of, awake_percent, number_in, open_quietly }
+import ./reading {
+  arrow_degrees, attribute_of, awake_percent, number_in, open_quietly, start_day, wait_for_time,
+}
 
 with test_tabs
 
@@ -40,6 +42,17 @@ test "a peek redraws the forecast from its answer, and leaves the history as it 
   later = y_at(tab, ".forecast", at(16, minute: 31) + 1) else panic("there's no such point")
   expect later.is_near(if was_found_awake { 1000.0 } else { 0.0 }, 2.0)
   expect y_at(tab, ".history", at(13)) == 750.0 and tab.count(css(".peek-mark")) == 1
+}
+
+// A tick before 13:30, Mochi's arrow is at 89.8°, just short of halfway up.
+test "the wave jumps at the tick of a peek, and not before it" {
+  tab = start_day()
+  wait_for_time(tab, "13:30")
+  tab.press("space")
+  snapped_to = if arrow_degrees(tab, "Mochi") == 180.0 { 0.0 } else { 1000.0 }
+  wait(1s)
+  expect y_at(tab, ".history", at(13, minute: 30) - 1) == 502.0
+  expect y_at(tab, ".history", at(13, minute: 30)) == snapped_to
 }
 
 // Unwatched, the nap averages half, and dinner averages sin² of at most 15°, which is 2%.
