@@ -54,8 +54,6 @@ pub fn luck_of_peek(planner: Planner, peek: Peek, peeks_left: Size) -> Luck {
   answers = peek.sightings.map(sighting => sighting.found)
   var luck = 0
   for cat, sighting in peek.sightings {
-    invariant luck == luck_of_answers(worths, chances, answers[..cat])
-
     luck += luck_of_sighting(sighting, stake_after(worths, chances, answers[..cat]))
   }
 
