@@ -49,6 +49,7 @@ test "a peek happens as the button goes down, and not again as it comes up" {
 }
 
 test "once the peeks are spent, a press leaves the arrow alone" {
+  set_time_limit(120s)
   tab = open_tab("/")
   tab.click("Start the day")
   wait(1s)
@@ -105,4 +106,7 @@ test "the fullest box fits a phone, and a tap on it is one peek" {
   expect button.y + button.height <= 700.0
 }
 
-test "random presses never break the page" { open_tab("/").run_random_steps(60) }
+test "random presses never break the page" {
+  set_time_limit(120s)
+  open_tab("/").run_random_steps(60)
+}

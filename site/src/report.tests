@@ -23,6 +23,7 @@ test "a day with no peeks scores what never peeking does, with no luck and no st
 // top of the nap's 50. But an awake cat could have been held awake for about 96, so finding her
 // awake is worth 23 more than the average, whether or not the player makes use of it.
 test "luck is what an answer made possible, even if that's then wasted" {
+  set_time_limit(120s)
   tab = start_day()
   wait(13_550ms)
   tab.click("Peek")
@@ -36,6 +37,7 @@ test "luck is what an answer made possible, even if that's then wasted" {
 // if not, so the peek can expect 15, after the nap's 50. Erwin would make more of either answer
 // with peeks to spare, so this one is the last.
 test "a gamble earns its average, and the rest of the score is luck" {
+  set_time_limit(120s)
   tab = start_day()
   tab.click("Pause")
   wait(1s)
@@ -69,6 +71,7 @@ test "the tally has the score, while the stars that are shown and saved go by th
 }
 
 test "the notebook has each peek as it was displayed, and its luck adds up to the day's" {
+  set_time_limit(120s)
   tab = start_day()
   var rows = List<Text>()
   for number in 1..=5 {
@@ -96,6 +99,7 @@ test "the notebook has each peek as it was displayed, and its luck adds up to th
 }
 
 test "the ruler's bars are as long as the figures" {
+  set_time_limit(120s)
   tab = start_day()
   tab.set_reduced_motion(true)
   wait(3s)

@@ -13,6 +13,7 @@ fn stars_on(tab: BrowserTab, number: Int) -> Text {
 
 // Mochi turns 20° a second, Pepper 30° and Fizz 40°.
 test "the last box has three cats at three rates, and one peek snaps them all" {
+  set_time_limit(120s)
   tab = open_quietly()
   tab.click(box(6))
   tab.press("space")

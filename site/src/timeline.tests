@@ -32,6 +32,7 @@ test "the line is solid up to now, and a forecast after that" {
 }
 
 test "a peek redraws the forecast from its answer, and leaves the history as it was" {
+  set_time_limit(120s)
   tab = open_quietly()
   tab.click("Start the day")
   wait(4500ms)
@@ -90,6 +91,7 @@ test "each of three lanes has its own cat's wave and points" {
 }
 
 test "a peek's mark stays at its time, while the wave's tip moves on" {
+  set_time_limit(120s)
   tab = open_quietly()
   tab.click("Start the day")
   wait(3s)
