@@ -1,5 +1,5 @@
-import test_tabs { BrowserTab, css, role, wait }
-import ./reading { attribute_of, awake_percent, number_in, start_day, wait_for_time }
+import test_tabs { BrowserTab, becomes_true, css, role, wait }
+import ./reading { attribute_of, awake_percent, number_in, open_quietly, start_day, wait_for_time }
 
 with test_tabs
 
@@ -121,4 +121,24 @@ test "a late Space doesn't dismiss the report, but Play again does" {
   expect tab.is_focused(role(:region, "The day's report"))
   tab.click("Play again")
   expect tab.is_focused("Start the day") and tab.texts(css(".tally dd")) == ["0 / 200", "0"]
+}
+
+fn wait_for_report(tab: BrowserTab) {
+  expect becomes_true(1m, () => tab.count(css(".report")) == 1)
+}
+
+// On a phone, Next box appears just where Fizz's box was.
+test "a press on a cat's box that comes just too late doesn't dismiss the report" {
+  set_time_limit(120s)
+  tab = open_quietly()
+  tab.resize(360, 700)
+  tab.set_frame_rate(20)
+  tab.click(css("[role=tab]:nth-child(6)"))
+  tab.click("2×")
+  tab.click("Start the day")
+  tab.point_at(css("[aria-label=Fizz] .box"), 40.0, 15.0)
+  wait_for_report(tab)
+  tab.pointer_down()
+  tab.pointer_up()
+  expect tab.is_visible("Herding cats") and tab.is_visible("Odds earned")
 }
