@@ -142,3 +142,41 @@ test "a press on a cat's box that comes just too late doesn't dismiss the report
   tab.pointer_up()
   expect tab.is_visible("Herding cats") and tab.is_visible("Odds earned")
 }
+
+// Presses a point of the report, whatever is there.
+fn press_report_at(tab: BrowserTab, x: F64, y: F64, is_finger: Bool) {
+  if is_finger {
+    tab.finger_down(css(".report"), x, y)
+    tab.finger_up()
+  } else {
+    tab.point_at(css(".report"), x, y)
+    tab.pointer_down()
+    tab.pointer_up()
+  }
+}
+
+// It finds the controls for itself, so it covers any that are added.
+test "no control on a report takes a press in its first second, and then they do" {
+  set_time_limit(180s)
+  (start, is_finger) = (each("Start the day", "Show me how"), each(false, true))
+  tab = open_quietly()
+  if is_finger { tab.resize(360, 700) }
+  tab.set_frame_rate(20)
+  tab.click("2×")
+  tab.click(start)
+  wait_for_report(tab)
+  report = tab.bounding_box(css(".report"))
+  middles = tab.bounding_boxes(css(".report :is(a, button, input, select)"))
+    .map(box => (box.x + box.width / 2.0 - report.x, box.y + box.height / 2.0 - report.y))
+  for pause in [0ms, 800ms] {
+    wait(pause)
+    for (x, y) in middles {
+      press_report_at(tab, x, y, is_finger)
+      expect tab.is_focused(role(:region, "The day's report"))
+    }
+  }
+
+  wait(300ms)
+  press_report_at(tab, middles[0].0, middles[0].1, is_finger)
+  expect tab.is_visible("Start the day")
+}
