@@ -10,6 +10,9 @@
   background: radial-gradient(ellipse at 50% 0, #3a316d, #262150 75%);
 }
 
+/* A press that was meant for a cat's box goes past the buttons, to the report itself. */
+.new > * { pointer-events: none }
+
 .summary { display: grid; gap: 12px; justify-items: start }
 .summary > :global(.stars) { font-size: 40px }
 h2 { font-size: 1.9rem; line-height: 1.15 }

@@ -6,13 +6,22 @@ import ./scorecard { Benchmarks, Scorecard }
 import ./stars { StarRow }
 import ./wording { signed }
 
-// The report takes the focus itself, so that one Space too many doesn't press Play again.
+// The report appears just where the player has been pressing, and at a moment that they didn't
+// choose. So it takes the focus itself, and at first the pointer's presses too, or one peek too
+// many would press Play again.
 pub view Report(round: Round) {
+  var is_new = true
   live card = round.scorecard()
   live stars = round.stars()
 
+  task let_late_presses_pass {
+    await sleep(1s)
+    @is_new = false
+  }
+
   <section
     class="report"
+    class.new={@is_new}
     aria-label="The day's report"
     tabindex="-1"
     autofocus

@@ -119,6 +119,7 @@ test "a late Space doesn't dismiss the report, but Play again does" {
   wait(22s)
   tab.press("space")
   expect tab.is_focused(role(:region, "The day's report"))
+  wait(1s)
   tab.click("Play again")
   expect tab.is_focused("Start the day") and tab.texts(css(".tally dd")) == ["0 / 200", "0"]
 }
@@ -176,7 +177,16 @@ test "no control on a report takes a press in its first second, and then they do
     }
   }
 
-  wait(300ms)
+  // Stet would take a tap within half a second of the last one for the rest of a double tap.
+  wait(550ms)
   press_report_at(tab, middles[0].0, middles[0].1, is_finger)
+  expect tab.is_visible("Start the day")
+}
+
+test "the keyboard can use a new report at once" {
+  tab = start_day()
+  wait_for_report(tab)
+  tab.press("tab")
+  tab.press("enter")
   expect tab.is_visible("Start the day")
 }

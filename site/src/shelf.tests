@@ -87,7 +87,7 @@ test "following the tip wins stars, which outlast a worse day and a reload" {
 
   tab.click("Play again")
   tab.click("Start the day")
-  wait(22s)
+  wait(23s)
   expect attribute_of(tab, ".report .stars", "aria-label") == "0 of 3 stars"
   tab.click("Next box")
   expect tab.is_visible("Second helpings") and tab.is_focused("Start the day")
@@ -154,7 +154,7 @@ test "Play again keeps the same strays, and More strays brings others" {
   for button in ["Play again", "More strays"] {
     expect tab.texts(css(".lane")) == schedule
     tab.click("Start the day")
-    wait(17s)
+    wait(18s)
     tab.click(button)
   }
 
