@@ -128,3 +128,13 @@ test "a click with no count is one peek, with or without a press just before it"
   tab.press("enter")
   expect peeks_left(tab) == 13.0
 }
+
+// On a phone, Back to the cats is just over the Peek button.
+test "a double click that closes the help wastes no peek" {
+  tab = one_second_in()
+  tab.resize(360, 700)
+  tab.click("How it works")
+  wait(1s)
+  tab.double_click("Back to the cats")
+  expect tab.is_visible("Resume") and peeks_left(tab) == 14.0
+}
