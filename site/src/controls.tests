@@ -138,3 +138,55 @@ test "a double click that closes the help wastes no peek" {
   tab.double_click("Back to the cats")
   expect tab.is_visible("Resume") and peeks_left(tab) == 14.0
 }
+
+// It finds the buttons for itself, so it covers any that are added. The shelf's are left out, since
+// they end the day, and Start over comes last.
+test "no button but Peek spends a peek when it's double-clicked" {
+  set_time_limit(120s)
+  tab = one_second_in()
+  tab.resize(360, 700)
+  tab.set_frame_rate(2)
+  page = tab.bounding_box(css("main"))
+  for button in tab.bounding_boxes(css("button:not(.big, [role=tab])")) {
+    wait(550ms)
+    tab.point_at(css("main"), button.x + 8.0 - page.x, button.y + 8.0 - page.y)
+    tab.double_click(css("main"))
+    tab.press("escape")
+    expect peeks_left(tab) == 14.0
+  }
+
+  expect tab.is_visible("Start the day")
+}
+
+// Presses a key twice, or else the pointer where it is, as quickly as in a double click.
+fn press_twice(tab: BrowserTab, key: Str?) {
+  for pause in [0ms, 200ms] {
+    wait(pause)
+    if key is some(name) {
+      tab.press(name)
+    } else {
+      tab.pointer_down()
+      tab.pointer_up()
+    }
+  }
+}
+
+type WayOut = click_button | space_on_button | click_over_box | click_over_peek_button
+
+test "however the help is closed, doing that twice spends no peek, and a later press spends one" {
+  set_time_limit(180s)
+  way = each(WayOut.all)
+  tab = one_second_in()
+  if way == :click_button { tab.resize(360, 700) }
+  if way == :click_over_box { tab.point_at(css(".stage"), 30.0, 100.0) }
+  if way == :click_over_peek_button { tab.hover("Peek") }
+  tab.press_in("How it works", "enter")
+  wait(1s)
+  if way == :click_button { tab.hover("Back to the cats") }
+  if way == :space_on_button { tab.focus("Back to the cats") }
+  press_twice(tab, if way == :space_on_button { "space" } else { none })
+  expect tab.count(css("dialog")) == 0 and peeks_left(tab) == 14.0
+  wait(220ms)
+  tab.press("space")
+  expect peeks_left(tab) == 13.0
+}
