@@ -31,6 +31,11 @@ view Page() {
     @shows_help = true
   }
 
+  fn close_help() {
+    @shows_help = false
+    game.settle()
+  }
+
   <main class="dark" on.keydown={keys.press(event)}>
     <header>
       <h1>"A Watched Cat"</h1>
@@ -55,6 +60,6 @@ view Page() {
       <Timeline day={game.day}/>
       if game.phase == :over { <Notebook round={game.round}/> } else { <Controls/> }
     </tabs.Panel>
-    if @shows_help { <Help on.close={@shows_help = false}/> }
+    if @shows_help { <Help on.close={close_help()}/> }
   </main>
 }

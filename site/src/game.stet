@@ -10,7 +10,6 @@ import ./sound
 // A hidden or busy tab misses frames. The day waits for it, since catching up would be a jump.
 const longest_frame_ms = 50.0
 
-// The second half of a double click that starts the day would otherwise waste a peek.
 const settling_time = 400ms
 
 pub type Phase = ready | running | paused | over
@@ -35,7 +34,7 @@ var erwins_next_peek: Tick? = none
 pub live day = @round.day
 pub live phase = if @day.is_over() { Phase.over } else { @chosen_phase }
 pub live is_under_way = @phase is :running | :paused
-pub live can_peek = @watcher == :player and @is_under_way and @day.can_peek() and not start.running
+pub live can_peek = @watcher == :player and @is_under_way and @day.can_peek() and not settle.running
 
 pub fn open_box(index: Int) {
   @box_index = index
@@ -43,13 +42,19 @@ pub fn open_box(index: Int) {
   @chosen_phase = :ready
 }
 
-pub action start(chosen: Watcher) {
-  restart if running
-
+pub fn start(chosen: Watcher) {
   @round.restart()
   @watcher = chosen
   @chosen_phase = :running
   plan_erwins_peek()
+  settle()
+}
+
+// Holds off peeks for a moment. Call it when a press leaves the box or the Peek button in its
+// place, or the second half of a double click will waste one.
+pub action settle() {
+  restart if running
+
   await sleep(settling_time)
 }
 
