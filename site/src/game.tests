@@ -35,6 +35,13 @@ test "the player can't spend Erwin's peeks, and he doesn't spend the player's" {
   expect peeks_left(tab) == 14.0
 }
 
+test "the page doesn't tell someone who's watching Erwin to peek" {
+  tab = open_quietly()
+  expect tab.has_text(css(".latest"), "Space to peek")
+  tab.click("Show me how")
+  expect not tab.has_text(css(".latest"), "Space to peek")
+}
+
 // His first peek in this box is due at 12:15.
 test "a peek that Erwin had planned isn't made on the player's day" {
   tab = watch_erwin()
