@@ -42,6 +42,23 @@ test "the page doesn't tell someone who's watching Erwin to peek" {
   expect not tab.has_text(css(".latest"), "Space to peek")
 }
 
+test "in anyone's day, the page says to peek just when that works" {
+  (before, start) = (each(none, some("Show me how")), each("Start the day", "Show me how"))
+  tab = open_quietly()
+  if before is some(earlier) {
+    tab.click(earlier)
+    tab.press("r")
+  }
+
+  expect tab.has_text(css("main"), "to peek")
+  tab.press_in(start, "enter")
+  wait(500ms)
+  if each(true, false) { tab.press("p") }
+  says_to_peek = tab.has_text(css("main"), "to peek")
+  if each(true, false) { tab.press("space") } else { tab.click(css(".stage")) }
+  expect says_to_peek == (peeks_left(tab) == 13.0)
+}
+
 // His first peek in this box is due at 12:15.
 test "a peek that Erwin had planned isn't made on the player's day" {
   tab = watch_erwin()
