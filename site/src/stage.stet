@@ -38,6 +38,8 @@ view LatestPeek(round: Round) {
     if round.day.peeks.last() is some(peek) and round.lucks.last() is some(its_luck) {
       "{time_text(peek.at)} · {wording.findings(round.day.level, peek)} · "
       <b>"luck {wording.signed(luck.in_points(its_luck), places: 1)}"</b>
+    } else if game.is_under_way and game.watcher == :erwin {
+      "Erwin is waiting for his moment. Each arrow will snap up or down, with the chances shown."
     } else {
       "Press the box or Space to peek. Each arrow snaps up or down, with the chances shown."
     }
