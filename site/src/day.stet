@@ -1,6 +1,6 @@
 // One day with one box. All that a day remembers is the time and its peeks. The arrows, their
 // history and the points are worked out from those, so they can't disagree with each other.
-import ./arrow { Angle, Percent, Roll, State, chance_of, collapse, full_turn, turned }
+import ./arrow { Angle, Percent, Roll, State, chance_of, collapse, full_turn }
 import ./clock { Tick }
 import ./level { Appointment, Level, points_per_appointment }
 
@@ -71,7 +71,7 @@ pub fn Day.advance(edit self, ticks: Size) {
 
   // An unwatched arrow never jumps. It turns at its cat's rate, and does nothing else.
   claim every cat in 0..@level.cats.size {
-    @angle(cat) == turned((old self).angle(cat), @level.cats[cat].rate * (@now - old @now))
+    @angle(cat) == ((old self).angle(cat) + @level.cats[cat].rate * (@now - old @now)) % full_turn
   }
 
   // Put another way, it never goes backward, or more than 0.6° in a tick.
@@ -123,6 +123,13 @@ pub fn Day.peek(edit self, rolls: [Roll]) -> Bool {
     }
   }
 
+  // The chance that's reported for an answer is the one that was set by that cat's own arrow.
+  claim if result {
+    every cat, sighting in @peeks[old @peeks.size].sightings {
+      sighting.chance() == chance_of(sighting.found, (old self).angle(cat))
+    }
+  }
+
   if not @can_peek() { return false }
   sightings = List.filled_by(rolls.size, cat => @sight(cat, rolls[cat]))
   @peeks.push(Peek { at: @now, sightings })
@@ -141,9 +148,11 @@ pub fn Day.points_for(self, cat: Size, appointment: Appointment) -> Int {
   claim if @now <= appointment.from { result == 0 }
 
   // It's the average over the whole appointment, to the nearest point. Ticks to come count as 0.
+  spec wanted = if appointment.activity == :nap { State.asleep } else { State.awake }
+  spec ticks = appointment.to - appointment.from
   spec gathered = range_list(appointment.from, min(appointment.to, @now))
-    .sum(tick => chance_of(appointment.activity.wants, @angle_at(cat, tick)))
-  claim 2 * (result * appointment.length() - gathered).abs() <= appointment.length()
+    .sum(tick => chance_of(wanted, @angle_at(cat, tick)))
+  claim 2 * (result * ticks - gathered).abs() <= ticks
 
   var total = 0
   for tick in appointment.from..min(appointment.to, @now) {
