@@ -64,30 +64,46 @@ pub fn reset() {
 }
 
 pub fn pause() {
+  claim identical(@round, old @round)
+
   if @phase == :running { @chosen_phase = :paused }
 }
 
 pub fn toggle_pause() {
+  claim identical(@round, old @round)
+
   if @phase == :paused { @chosen_phase = :running } else { pause() }
 }
 
-pub fn set_speed(chosen: Speed) { @speed = chosen }
+pub fn set_speed(chosen: Speed) {
+  claim identical(@round, old @round)
+
+  @speed = chosen
+}
 
 pub fn peek() {
   claim Round.peek.calls.size <= 1
 
-  if @can_peek { open_the_flaps() }
+  if @can_peek { peek_aloud() }
+}
+
+fn peek_aloud() {
+  if open_the_flaps() and @day.peeks.last() is some(latest) { sound.play_peek(latest) }
 }
 
 // No time passes here, so the chances are those of the frame that's on the screen.
-fn open_the_flaps() {
+fn open_the_flaps() -> Bool {
   // A peek goes by one fresh throw of the dice, which is never altered or thrown again.
   claim before Round.peek(_, given) { last dice.roll returned thrown and given == thrown }
   claim dice.roll.calls.size == 1 and Round.peek.calls.size == 1
   claim Day.advance never called
 
+  // It's spent from the day that's on the screen, whatever it finds.
+  claim result == (old @round).day.can_peek()
+  claim if result { @round.day.peeks_left() == (old @round).day.peeks_left() - 1 }
+
   rolls = dice.roll(@day.level.cats.size)
-  if @round.peek(rolls) and @day.peeks.last() is some(latest) { sound.play_peek(latest) }
+  @round.peek(rolls)
 }
 
 fn plan_erwins_peek() {
@@ -105,7 +121,7 @@ fn play_frame(ticks: Size) {
 
   match @erwins_next_peek {
     some(mark) if mark == @day.now => {
-      open_the_flaps()
+      peek_aloud()
       plan_erwins_peek()
     }
     some(mark) => @round.advance(min(ticks, mark - @day.now))
