@@ -30,9 +30,11 @@ pub view Help(on.close) {
         </p>
         <h3>"Odds and luck"</h3>
         <p>
-          "Erwin has worked out the best way to play from every position. A peek's luck is how much "
-          "more he could make of the answer that you got than of the average answer. However you "
-          "play, luck averages zero, and what's left of your score is the odds that you earned."
+          "Erwin has worked out the best way to play from every position, on five-minute marks. A "
+          "peek's luck is how much more he could make of the answer that you got than of the average "
+          "answer. It averages zero over many days, and what's left of your score is the odds that "
+          "you earned. Some answers leave more to waste than others, so the same peeks can earn "
+          "different stars."
         </p>
         <shortcuts.Sheet commands={keys.commands}/>
       </div>

@@ -37,7 +37,9 @@ pub view Report(round: Round) {
       } else {
         <StarRow stars={@stars}/>
         <h2>{wording.verdict(@card, @stars, round.day.level)}</h2>
-        <p class="muted">"Stars go by the odds that you earned, with luck taken out."</p>
+        <p class="muted">
+          "Stars go by the odds earned: how well you played the answers that you got."
+        </p>
         <WhatNext/>
       }
     </div>

@@ -81,6 +81,35 @@ test "Erwin's score varies with the dice, but what he earns doesn't" {
   expect scores.size > 1
 }
 
+// The report says that the odds earned are how well you played the answers that you got. Each of
+// the two days is rounded by up to half a point, for each of four appointments and for its luck.
+test "whatever came before, an answer that's then played well doesn't change the odds earned" (
+  earlier: [(u8, [Roll; 2]); 2],
+  ticks: u8,
+  dice: [[Roll; 2]; 2],
+) {
+  var start = Round(two_cats(5))
+  for (gap, rolls) in earlier {
+    start.advance(gap / 2)
+    expect start.peek(rolls)
+  }
+
+  start.advance(ticks)
+  earned = dice.map(rolls => {
+    var round = copy start
+    expect round.peek(rolls)
+    while round.erwins_next_peek() is some(tick) {
+      round.advance(tick - round.day.now)
+      expect round.peek(rolls)
+    }
+
+    round.finish()
+    round.scorecard().earned
+  })
+
+  expect (earned[0] - earned[1]).abs() <= 5
+}
+
 test "starting again forgets the peeks and their luck" {
   var round = Round(two_cats(3))
   round.advance(150)
