@@ -23,8 +23,7 @@ claim never uses Day.peek except [game.open_the_flaps]
 claim never uses Day.advance except [game.play_frame, round.points_without_peeking]
 claim never uses game.play_frame except [game.keep_time]
 
-// Nothing else makes an arrow jump. A peek is the player's or Erwin's, and a day is only put back
-// to its beginning by starting one, starting over or opening a box.
+// A peek or a restart makes the arrows jump, so no other code in game.stet may slip one in.
 claim never uses game.open_the_flaps except [game.peek, game.play_frame]
 claim never uses round.Round.restart except [game.start, game.reset]
 
