@@ -94,7 +94,7 @@ const herding_cats = Level {
   allowance: 14,
   cats: [
     mochi([during(:nap, 8.0, 9.5), during(:lunch, 12.0, 13.0), during(:dinner, 18.5, 19.5)]),
-    pepper([during(:breakfast, 10.5, 11.5), during(:nap, 13.0, 14.0), during(:dinner, 18.5, 19.5)]),
+    pepper([during(:breakfast, 10.5, 11.5), during(:nap, 15.0, 16.0), during(:dinner, 18.5, 19.5)]),
     fizz([during(:nap, 8.0, 9.5), during(:nap, 15.0, 16.0), during(:dinner, 18.5, 19.5)]),
   ],
 }

@@ -86,8 +86,8 @@ test "each of three lanes has its own cat's wave and points" {
   tab.click("Start the day")
   wait(19s)
   expect lanes.map(lane => y_at(tab, "{lane} .history", at(9)) else -1.0) == [750.0, 500.0, 250.0]
-  expect tab.texts(css(".booking b")).join(" ") == "82 50 26 50 18 50 50 9 71"
-  expect tab.texts(css(".score dd")) == ["406"]
+  expect tab.texts(css(".booking b")).join(" ") == "82 50 26 50 82 50 50 9 71"
+  expect tab.texts(css(".score dd")) == ["470"]
 }
 
 test "a peek's mark stays at its time, while the wave's tip moves on" {
