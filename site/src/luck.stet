@@ -61,7 +61,7 @@ pub fn luck_of_peek(planner: Planner, peek: Peek, peeks_left: Size) -> Luck {
 }
 
 // What Erwin could make of each outcome of a peek at `tick`.
-fn worths_at(planner: Planner, tick: Tick, cats: Size, peeks_left: Size) -> List<F64> {
+pub fn worths_at(planner: Planner, tick: Tick, cats: Size, peeks_left: Size) -> List<F64> {
   List.filled_by(1 << cats, outcome => planner.plan(tick, outcome, peeks_left).worth)
 }
 

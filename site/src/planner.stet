@@ -44,8 +44,8 @@ pub fn likelihoods(awake_chances: [Percent]) -> List<F64> {
 // When to peek next, if at all, and the points to expect from the rest of the day.
 pub data Plan { peek_at: Tick?, worth: F64 }
 
-// Looking away until a mark gathers `points`, and a peek then has these likelihoods.
-data Wait { until: Tick, points: F64, likelihoods: List<F64> }
+// Looking away until a tick gathers `points`, and a peek then has these likelihoods.
+pub data Wait { until: Tick, points: F64, likelihoods: List<F64> }
 
 // Every wait that's open to Erwin, and the points for never peeking again.
 data Choices { waits: List<Wait>, idle_points: F64 }
@@ -76,6 +76,18 @@ pub fn Planner.plan(self, tick: Tick, outcome: Outcome, peeks_left: Size) -> Pla
 }
 
 pub fn Planner.opening(self, peeks: Size) -> Plan { @plan(@level.opens, all_asleep, peeks) }
+
+// A wait from when the cats were seen at `tick`. Unlike Erwin's own, it needn't end on a mark.
+pub fn Planner.wait(self, tick: Tick, outcome: Outcome, until: Tick) -> Wait {
+  var points = 0.0, awake_chances = List<Percent>()
+  for index, cat in @level.cats {
+    state = state_in(outcome, index)
+    points += points_between(cat, state, tick, tick, until)
+    awake_chances.push(chance_of(:awake, cat.angle_after(state, until - tick)))
+  }
+
+  Wait { until, points, likelihoods: likelihoods(awake_chances) }
+}
 
 fn Planner.best_of(self, choices: Choices, peeks_left: Size) -> Plan {
   var best = Plan { peek_at: none, worth: choices.idle_points }

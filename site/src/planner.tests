@@ -1,4 +1,5 @@
 import ./day { Day }
+import ./review { Review }
 import ./samples { two_cats }
 
 expect outcome_of([:asleep, :awake, :awake]) == 6
@@ -49,4 +50,24 @@ fn search_a_peek(day: Day) -> F64 {
 test "Erwin does as well as a search of every way to spend two peeks" {
   level = two_cats(2)
   expect Planner(level).opening(2).worth.is_near(search(Day(level)), 1.0)
+}
+
+// A search counts the points so far too, so those gathered in a stretch drop out of the difference.
+test "a stretch costs what a search finds at its start, less what one finds as it ends" {
+  level = two_cats(2)
+  var day = Day(level), costs = List<F64>()
+  for (marks, rolls) in each([(9, [0, 99]), (5, [99, 0])], [(3, [99, 0]), (0, [0, 0])]) {
+    at_start = search(day)
+    day.advance(marks * ticks_per_mark)
+    costs.push(at_start - search_a_peek(day))
+    expect day.peek([rolls[0], rolls[1]])
+  }
+
+  day.advance(level.closes)
+  stretches = Review(Planner(level), day, 0).stretches
+  for index, cost in costs {
+    expect (F64(stretches[index].cost) / 10.0).is_near(cost, 1.0)
+  }
+
+  expect costs.any(cost => cost > 5.0)
 }

@@ -5,6 +5,7 @@ import ./day { Day, Sighting }
 import ./level { Level }
 import ./luck { Luck, luck_per_point }
 import ./planner { Planner, outcome_of }
+import ./review { Review }
 import ./scorecard { Benchmarks, Scorecard, Stars }
 
 pub type Round {
@@ -108,6 +109,19 @@ pub fn Round.stars(self) -> Stars {
   claim result == @benchmarks.stars_for(@day.points() - @scorecard().luck)
 
   @benchmarks.stars_for(@scorecard().earned)
+}
+
+pub fn Round.review(self) -> Review? {
+  claim (result is not none) == @day.is_over()
+
+  // The figures that are shown add up exactly to Erwin's benchmark, less the odds earned.
+  claim if result is some(shown) {
+    shown.stretches.sum(stretch => stretch.cost) + shown.rounding
+      == 10 * (@benchmarks.erwin - @scorecard().earned)
+  }
+
+  if not @day.is_over() { return none }
+  Review(@planner, @day, @benchmarks.erwin - @scorecard().earned)
 }
 
 fn nearest_point(points: F64) -> Int { points.round().to_int() else panic("points are a number") }
