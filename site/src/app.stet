@@ -62,7 +62,11 @@ view Page() {
       <Briefing round={game.round}/>
       if game.phase == :over { <Report round={game.round}/> } else { <Stage/> }
       <Timeline day={game.day}/>
-      if game.phase == :over { <Notebook round={game.round}/> } else { <Controls/> }
+      if game.review is some(review) {
+        <Notebook round={game.round} review={review}/>
+      } else {
+        <Controls/>
+      }
     </tabs.Panel>
     if @shows_help { <Help on.close={close_help()}/> }
   </main>

@@ -33,6 +33,7 @@ var erwins_next_peek: Tick? = none
 
 pub live day = @round.day
 pub live phase = if @day.is_over() { Phase.over } else { @chosen_phase }
+pub live review = @round.review()
 pub live is_under_way = @phase is :running | :paused
 pub live can_peek = @watcher == :player and @is_under_way and @day.can_peek() and not settle.running
 

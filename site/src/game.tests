@@ -15,7 +15,7 @@ fn watch_erwin() -> BrowserTab {
 test "Erwin peeks by himself, earns his benchmark, and wins the player no stars" {
   tab = watch_erwin()
   wait(24s)
-  expect tab.is_visible("That's how Erwin does it.") and tab.count(css("tbody tr")) > 5
+  expect tab.is_visible("That's how Erwin does it.") and tab.count(css(".peeks tbody tr")) > 5
   expect number_in(tab.texts(css(".earned dd"))[0]).is_near(190.0, 1.0)
   expect attribute_of(tab, "[aria-selected=true] .stars", "aria-label") == "0 of 3 stars"
 }

@@ -1,9 +1,11 @@
-// Every peek of the day, with what it found and how lucky that was.
+// Every stretch of the day, and every peek, with what it found and how lucky that was.
 import fields
 import extra/data_table
 import ./clock { time_text }
 import ./luck
+import ./review { Review }
 import ./round { Round }
+import ./stretches { Stretches }
 import ./wording
 
 data Entry { number: Int, time: Int, found: Text, luck: F64 }
@@ -17,7 +19,7 @@ fn entries(round: Round) -> List<Entry> {
   })
 }
 
-pub view Notebook(round: Round) {
+pub view Notebook(round: Round, review: Review) {
   live columns = [
     data_table.column("number", "Peek"),
     data_table.column("time", "Time"),
@@ -28,12 +30,15 @@ pub view Notebook(round: Round) {
 
   <section class="notebook">
     <h2>"Lab notebook"</h2>
+    <Stretches review={review}/>
+    <h3>"What the peeks found"</h3>
     <p class="muted">
       "A peek's luck is how much better or worse its answer left your day than its chances promised, going by what Erwin could make of the rest."
     </p>
     <data_table.Table
       table={@table}
       label="Peeks"
+      class="peeks"
       cards={false}
       empty="You never peeked, so nothing was left to chance."
     >

@@ -44,3 +44,36 @@ pub fn open_quietly() -> BrowserTab {
 pub fn wait_for_time(tab: BrowserTab, time: Str) {
   expect becomes_true(1m, () => tab.texts(css("time")) == [time])
 }
+
+pub fn wait_for_report(tab: BrowserTab) {
+  expect becomes_true(1m, () => tab.count(css(".report")) == 1)
+}
+
+// Starts a box at the top speed, at which a frame is two minutes of the day.
+pub fn start_box(number: Int) -> BrowserTab {
+  tab = open_quietly()
+  tab.set_frame_rate(20)
+  tab.click(css("[role=tab]:nth-child({number})"))
+  tab.click("2×")
+  tab.press_in("Start the day", "enter")
+  tab
+}
+
+// Plays the first box from its opening with one peek, at 13:00, and starts over until that finds
+// Mochi as she's wanted.
+pub fn play_one_peek(tab: BrowserTab, finds_awake: Bool) {
+  loop {
+    wait_for_time(tab, "13:00")
+    tab.press("space")
+    if (awake_percent(tab, "Mochi") == 100.0) == finds_awake { break }
+    tab.press("r")
+    tab.press_in("Start the day", "enter")
+  }
+
+  wait_for_report(tab)
+}
+
+// Each line of the review, without its buttons.
+pub fn review_lines(tab: BrowserTab) -> List<Text> {
+  tab.texts(css(".stretches tbody tr")).map(line => line.cut_text(" Try again").0)
+}

@@ -1,5 +1,7 @@
-import test_tabs { BrowserTab, becomes_true, css, role, wait }
-import ./reading { attribute_of, awake_percent, number_in, open_quietly, start_day, wait_for_time }
+import test_tabs { BrowserTab, css, role, wait }
+import ./reading {
+  attribute_of, awake_percent, number_in, open_quietly, start_day, wait_for_report, wait_for_time,
+}
 
 with test_tabs
 
@@ -93,7 +95,7 @@ test "the notebook has each peek as it was displayed, and its luck adds up to th
   }
 
   wait(10s)
-  expect tab.texts(css("tbody tr")) == rows
+  expect tab.texts(css(".peeks tbody tr")) == rows
   expect tab.texts(css("td .luck")).sum(text => number_in(text)).is_near(figures(tab)[1], 0.75)
   expect tab.texts(css(".booking b")).sum(text => number_in(text)) == figures(tab)[2]
 }
@@ -122,10 +124,6 @@ test "a late Space doesn't dismiss the report, but Play again does" {
   wait(1s)
   tab.click("Play again")
   expect tab.is_focused("Start the day") and tab.texts(css(".tally dd")) == ["0 / 200", "0"]
-}
-
-fn wait_for_report(tab: BrowserTab) {
-  expect becomes_true(1m, () => tab.count(css(".report")) == 1)
 }
 
 // On a phone, Next box appears just where Fizz's box was.

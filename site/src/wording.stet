@@ -1,6 +1,8 @@
 // The sentences and figures that the page says about a day.
+import ./clock { time_text }
 import ./day { Peek }
 import ./level { Level }
+import ./review { Advice, Stretch, Tenths }
 import ./scorecard { Scorecard, Stars }
 
 // Gives "+2.5" or "−2.5", and no sign for something that rounds to zero.
@@ -8,6 +10,22 @@ pub fn signed(points: F64, places: Int = 0) -> Text {
   digits = points.abs().to_fixed(places)
   if digits.to_float() == some(0.0) { return digits }
   if points > 0.0 { "+{digits}" } else { "−{digits}" }
+}
+
+// Gives "137.2" or "−0.3".
+pub fn tenths(cost: Tenths) -> Text {
+  digits = "{cost.abs() / 10}.{cost.abs() % 10}"
+  if cost < 0 { "−{digits}" } else { digits }
+}
+
+pub fn times(stretch: Stretch) -> Text { "{time_text(stretch.from)} to {time_text(stretch.to)}" }
+
+pub fn advice(given: Advice) -> Text {
+  match given {
+    :peek_at(tick) => "Erwin would have peeked at {time_text(tick)}."
+    :look_away => "Erwin wouldn't have peeked."
+    :no_peeks_left => "No peeks were left."
+  }
 }
 
 // What a peek found, and the chance that each answer had.

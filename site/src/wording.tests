@@ -2,6 +2,7 @@ import ./day { Sighting }
 import ./samples { two_cats }
 
 expect [signed(2.46, places: 1), signed(-2.46), signed(-0.04, places: 1)] == ["+2.5", "−2", "0.0"]
+expect [1372, 8, 0, -3, -15].map(tenths) == ["137.2", "0.8", "0.0", "−0.3", "−1.5"]
 
 test "a finding gives the chance of the answer that came, and not always that of awake" {
   sightings: List<Sighting> = [

@@ -1,0 +1,71 @@
+import test_tabs { css, wait }
+import ./reading {
+  number_in, play_one_peek, review_lines, start_box, wait_for_report, wait_for_time,
+}
+
+with test_tabs
+
+test "a day with no peeks has one stretch, and then the rounding" {
+  tab = start_box(1)
+  wait_for_report(tab)
+  expect review_lines(tab)
+    == ["12:00 to 19:00 137.2 Erwin would have peeked at 12:15.", "Rounding 0.8"]
+}
+
+test "a peek cuts the day in two, and only the second stretch goes by what it found" {
+  (finds_awake, second) = each(
+    (false, "13:00 to 19:00 87.9 Erwin would have peeked at 13:05."),
+    (true, "13:00 to 19:00 22.9 Erwin would have peeked at 15:00."),
+  )
+  tab = start_box(1)
+  play_one_peek(tab, finds_awake)
+  expect review_lines(tab)
+    == ["12:00 to 13:00 9.1 Erwin would have peeked at 12:15.", second, "Rounding 0.0"]
+}
+
+test "four peeks at one instant make five stretches, and the last has no peeks left" {
+  tab = start_box(3)
+  wait_for_time(tab, "9:30")
+  tab.press("p")
+  for _ in 0..4 { tab.press("space") }
+  tab.press("p")
+  wait_for_report(tab)
+  expect review_lines(tab) == [
+    "8:00 to 9:30 18.4 Erwin would have peeked at 10:05.",
+    "9:30 to 9:30 28.7 Erwin would have peeked at 10:05.",
+    "9:30 to 9:30 43.6 Erwin would have peeked at 10:05.",
+    "9:30 to 9:30 69.1 Erwin would have peeked at 13:10.",
+    "9:30 to 19:00 0.0 No peeks were left.",
+    "Rounding 0.2",
+  ]
+}
+
+// The pause lets the ignored 0.4 seconds pass.
+test "a cost and the rounding can be negative" {
+  tab = start_box(4)
+  tab.press("p")
+  wait(1s)
+  tab.press("p")
+  wait_for_time(tab, "10:08")
+  tab.press("space")
+  wait_for_report(tab)
+  expect review_lines(tab) == [
+    "10:00 to 10:08 −1.5 Erwin would have peeked at 10:10.",
+    "10:08 to 19:00 291.8 Erwin would have peeked at 10:15.",
+    "Rounding −0.3",
+  ]
+}
+
+test "the longest review has every line, and they add up to the gap in the report" {
+  tab = start_box(2)
+  for _ in 0..18 {
+    wait(650ms)
+    tab.press("space")
+  }
+
+  wait_for_report(tab)
+  costs = tab.texts(css(".stretches .cost")).map(text => number_in(text))
+  erwin = number_in(tab.texts(css(".benchmark.erwin"))[0].replace("Erwin, the expert: ", ""))
+  earned = number_in(tab.texts(css(".earned dd"))[0])
+  expect costs.size == 20 and costs.sum().is_near(erwin - earned, 0.001)
+}
