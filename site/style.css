@@ -8,6 +8,7 @@
   --asleep: #9db0ff;
   --earned: #62dcc0;
   --luck: #ff9ccb;
+  --cost: #ff8a70;
   --night: #14122b;
   --panel: #201d40;
   --line: #3b3768;

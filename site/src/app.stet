@@ -29,6 +29,7 @@ claim never uses round.Round.restart except [game.start, game.reset]
 
 view Page() {
   var shows_help = false
+  live costliest = game.review?.costliest()
 
   fn show_help() {
     game.pause()
@@ -60,8 +61,8 @@ view Page() {
     </header>
     <tabs.Panel id="boxes" class="box-panel">
       <Briefing round={game.round}/>
-      if game.phase == :over { <Report round={game.round}/> } else { <Stage/> }
-      <Timeline day={game.day}/>
+      if game.phase == :over { <Report round={game.round} costliest={@costliest}/> } else { <Stage/> }
+      <Timeline day={game.day} costliest={@costliest}/>
       if game.review is some(review) {
         <Notebook round={game.round} review={review}/>
       } else {

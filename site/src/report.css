@@ -33,6 +33,22 @@ dt { color: inherit }
   font-weight: 400;
 }
 
+.costliest {
+  grid-column: 1 / -1;
+  display: flex;
+  flex-wrap: wrap;
+  justify-content: center;
+  align-items: center;
+  gap: 8px 16px;
+  padding: 10px 16px;
+  border: 1px solid var(--line);
+  border-radius: var(--radius);
+  text-align: center;
+}
+
+.named { border-color: var(--cost) }
+.named b { color: var(--cost); white-space: nowrap }
+
 .ruler { position: relative; margin-top: 20px; padding: 44px 0 38px; font-size: 0.8rem }
 
 .track {

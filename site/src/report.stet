@@ -1,6 +1,7 @@
 // The end of the day: the score, split into what was earned and what was luck.
 import ./boxes
 import ./game
+import ./review { Stretch }
 import ./round { Round }
 import ./scorecard { Benchmarks, Scorecard }
 import ./stars { StarRow }
@@ -9,7 +10,7 @@ import ./wording { signed }
 // The report appears just where the player has been pressing, and at a moment that they didn't
 // choose. So it takes the focus itself, and at first the pointer's presses too, or one peek too
 // many would press Play again.
-pub view Report(round: Round) {
+pub view Report(round: Round, costliest: Stretch?) {
   var is_new = true
   live card = round.scorecard()
   live stars = round.stars()
@@ -53,7 +54,21 @@ pub view Report(round: Round) {
       </dl>
       <Ruler card={@card} benchmarks={round.benchmarks} most={round.day.level.most_points()}/>
     </div>
+    <Costliest named={costliest}/>
   </section>
+}
+
+view Costliest(named: Stretch?) {
+  <div class="costliest" class.named={named is not none}>
+    if named is some(stretch) {
+      <p>
+        "The costliest stretch was " <b>{wording.times(stretch)}</b> ", which cost "
+        <b>{wording.tenths(stretch.cost)}</b> ". {wording.advice(stretch.advice)}"
+      </p>
+    } else {
+      <p class="muted">"No stretch cost 1.0 or more."</p>
+    }
+  </div>
 }
 
 view WhatNext() {

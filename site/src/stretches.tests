@@ -21,6 +21,7 @@ test "a peek cuts the day in two, and only the second stretch goes by what it fo
   play_one_peek(tab, finds_awake)
   expect review_lines(tab)
     == ["12:00 to 13:00 9.1 Erwin would have peeked at 12:15.", second, "Rounding 0.0"]
+  expect tab.has_text(css(".costliest"), "stretch was 13:00 to 19:00,")
 }
 
 test "four peeks at one instant make five stretches, and the last has no peeks left" {
@@ -37,6 +38,9 @@ test "four peeks at one instant make five stretches, and the last has no peeks l
     "9:30 to 9:30 69.1 Erwin would have peeked at 13:10.",
     "9:30 to 19:00 0.0 No peeks were left.",
     "Rounding 0.2",
+  ]
+  expect tab.texts(css(".costliest p")) == [
+    "The costliest stretch was 9:30 to 9:30, which cost 69.1. Erwin would have peeked at 13:10.",
   ]
 }
 
@@ -68,4 +72,15 @@ test "the longest review has every line, and they add up to the gap in the repor
   erwin = number_in(tab.texts(css(".benchmark.erwin"))[0].replace("Erwin, the expert: ", ""))
   earned = number_in(tab.texts(css(".earned dd"))[0])
   expect costs.size == 20 and costs.sum().is_near(erwin - earned, 0.001)
+}
+
+test "a day of Erwin's own costs nothing, and no stretch is named or marked" {
+  tab = start_box(3)
+  tab.press("r")
+  tab.press_in("Show me how", "enter")
+  wait_for_report(tab)
+  costs = tab.texts(css(".stretches .cost"))
+  expect costs.size > 2 and costs[..costs.size - 1].all(cost => cost == "0.0")
+  expect tab.texts(css(".costliest")) == ["No stretch cost 1.0 or more."]
+  expect tab.count(css(".costly, .costly-key")) == 0
 }

@@ -100,6 +100,16 @@ polyline {
 .now { top: -5px; border-color: var(--ink) }
 .peek-mark { border-color: #ffffff2b }
 
+/* Its edge is a shadow, which shows even when the stretch is empty. */
+.costly {
+  position: absolute;
+  inset-block: 0;
+  min-width: 1px;
+  border-radius: 2px;
+  background: color-mix(in srgb, var(--cost) 9%, transparent);
+  box-shadow: 0 0 0 2px var(--cost);
+}
+
 .legend {
   display: flex;
   flex-wrap: wrap;
@@ -109,7 +119,7 @@ polyline {
   font-size: 0.8rem;
 }
 
-.so-far::before, .ahead::before {
+.so-far::before, .ahead::before, .costly-key::before {
   content: "";
   display: inline-block;
   width: 22px;
@@ -119,6 +129,7 @@ polyline {
 
 .so-far::before { border-top: 2.5px solid var(--ink) }
 .ahead::before { border-top: 1.5px dashed }
+.costly-key::before { height: 10px; border: 2px solid var(--cost); border-radius: 2px }
 .aim { margin-left: auto }
 
 @media (max-width: 700px) {

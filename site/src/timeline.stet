@@ -3,14 +3,17 @@ import icons { Icon }
 import ./clock { Tick, ticks_per_hour, time_text }
 import ./day { Day }
 import ./level { Appointment, Cat, Level }
+import ./review { Stretch }
 import ./wave
+import ./wording
 
 // How far across the day a tick is, as a percentage.
 fn across(level: Level, tick: Tick) -> F64 {
   100.0 * F64(tick - level.opens) / F64(level.closes - level.opens)
 }
 
-pub view Timeline(day: Day) {
+// `costliest` is none until the day is over.
+pub view Timeline(day: Day, costliest: Stretch?) {
   <section class="timeline lanes-{day.level.cats.size}" aria-label="The day's schedule">
     <div class="hours">
       for tick in day.level.opens..=day.level.closes by ticks_per_hour {
@@ -23,11 +26,22 @@ pub view Timeline(day: Day) {
       for index, peek in day.peeks key index {
         <div class="peek-mark" style.left="{across(day.level, peek.at)}%"></div>
       }
+      if costliest is some(stretch) {
+        left = across(day.level, stretch.from)
+        <div
+          class="costly"
+          style.left="{left}%"
+          style.width="{across(day.level, stretch.to) - left}%"
+        ></div>
+      }
       <div class="now" style.left="{across(day.level, day.now)}%"></div>
     </div>
     <p class="legend">
       <span class="so-far">"Chance of being awake"</span>
       <span class="ahead">"If you look away"</span>
+      if costliest is some(stretch) {
+        <span class="costly-key">"Costliest stretch, {wording.times(stretch)}"</span>
+      }
       <span class="aim">"Keep the line high for meals, and low for naps"</span>
     </p>
   </section>

@@ -1,7 +1,8 @@
 import test_tabs { BrowserTab, css, wait }
 import ./clock { at }
 import ./reading {
-  arrow_degrees, attribute_of, awake_percent, number_in, open_quietly, start_day, wait_for_time,
+  arrow_degrees, attribute_of, awake_percent, number_in, open_quietly, start_box, start_day,
+  wait_for_report, wait_for_time,
 }
 
 with test_tabs
@@ -105,4 +106,19 @@ test "a peek's mark stays at its time, while the wave's tip moves on" {
   expect (tip.x + tip.width / 2.0).is_near(lane.x + 2.0 * hour, 3.0)
   tip_percent = 100.0 - 100.0 * (tip.y + tip.height / 2.0 - plot.y) / plot.height
   expect tip_percent.is_near(awake_percent(tab, "Mochi"), 1.0)
+}
+
+test "the costliest stretch is marked at its times, for as long as the report is shown" {
+  set_time_limit(120s)
+  tab = start_box(1)
+  wait_for_time(tab, "13:00")
+  tab.press("space")
+  expect tab.count(css(".costly")) == 0
+  wait_for_report(tab)
+  (lane, mark) = (tab.bounding_box(css(".lane")), tab.bounding_box(css(".costly")))
+  hour = lane.width / 7.0
+  expect mark.x.is_near(lane.x + hour, 1.0) and mark.width.is_near(6.0 * hour, 1.0)
+  expect tab.is_visible("Costliest stretch, 13:00 to 19:00")
+  tab.press("r")
+  expect tab.count(css(".costly")) == 0
 }
