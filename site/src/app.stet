@@ -8,6 +8,7 @@ import ./game
 import ./help { Help }
 import ./keys
 import ./notebook { Notebook }
+import ./progress
 import ./report { Report }
 import ./round
 import ./shelf { Shelf }
@@ -26,6 +27,9 @@ claim never uses game.play_frame except [game.keep_time]
 // A peek or a restart makes the arrows jump, so no other code in game.stet may slip one in.
 claim never uses game.open_the_flaps except [game.peek, game.play_frame]
 claim never uses round.Round.restart except [game.start, game.reset]
+
+// Stars are saved by this one route, which leaves out practice.
+claim never uses progress.record except [game.save_stars]
 
 view Page() {
   var shows_help = false

@@ -20,6 +20,12 @@ pub type Day { pub readonly level: Level, pub readonly now: Tick, pub readonly p
   claim @peeks.size <= @level.allowance
   claim every peek in @peeks { peek.at <= @now and peek.sightings.size == @level.cats.size }
 
+  // The peeks are in order, and within the day.
+  claim every later, peek in @peeks {
+    @level.opens <= peek.at < @level.closes
+      and every earlier in 0..later { @peeks[earlier].at <= peek.at }
+  }
+
 pub fn Day.new(take level: Level) -> Day {
   claim identical(result.level, level) and result.now == level.opens and result.peeks.is_empty()
   claim every cat in 0..level.cats.size { result.angle(cat) == State.asleep.angle }
@@ -134,6 +140,16 @@ pub fn Day.peek(edit self, rolls: [Roll]) -> Bool {
   sightings = List.filled_by(rolls.size, cat => @sight(cat, rolls[cat]))
   @peeks.push(Peek { at: @now, sightings })
   true
+}
+
+// Returns to just after the first `kept` peeks, or to the opening if that's none of them.
+pub fn Day.go_back(edit self, kept: Size) {
+  require kept <= @peeks.size
+  claim identical(@level, old @level) and @peeks == (old @peeks)[..kept]
+  claim @now == if kept == 0 { @level.opens } else { (old @peeks)[kept - 1].at }
+
+  @peeks.truncate(kept)
+  @now = @peeks.last()?.at else @level.opens
 }
 
 fn Day.sight(self, cat: Size, roll: Roll) -> Sighting {

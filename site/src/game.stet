@@ -142,8 +142,14 @@ task keep_time {
     last_frame = now
     play_frame(ticks_owed.to_int() else panic("a frame's length is a number"))
     ticks_owed -= ticks_owed.floor()
-    if @day.is_over() and @watcher == :player { progress.record(@day.level.title, @round.stars()) }
+    if @day.is_over() and @watcher == :player { save_stars() }
   }
+}
+
+fn save_stars() {
+  claim if (old @round).is_practice { progress.record never called }
+
+  if @round.stars() is some(won) { progress.record(@day.level.title, won) }
 }
 
 task pause_when_hidden {

@@ -35,9 +35,9 @@ pub view Report(round: Round, costliest: Stretch?) {
           "His luck changes from day to day, but the odds that he earns hardly do."
         </p>
         <button class="primary" on.click={game.reset()}>"My turn"</button>
-      } else {
-        <StarRow stars={@stars}/>
-        <h2>{wording.verdict(@card, @stars, round.day.level)}</h2>
+      } else if @stars is some(stars) {
+        <StarRow stars={stars}/>
+        <h2>{wording.verdict(@card, stars, round.day.level)}</h2>
         <p class="muted">
           "Stars go by the odds earned: how well you played the answers that you got."
         </p>

@@ -132,3 +132,20 @@ test "they do in each real box too, whether the peeks come in a rush or are spre
     expect_only_rounding(round)
   }
 }
+
+test "if Erwin takes over, the earlier stretch keeps its cost, and his cost nothing" {
+  var round = played(boxes.all[0], [(at(13), State.asleep)]), dice = random.new(7)
+  for _ in 0..40 {
+    round.go_back(1)
+    expect round.erwins_next_peek() == at(13, minute: 5)
+    while round.erwins_next_peek() is some(tick) {
+      round.advance(tick - round.day.now)
+      expect round.peek([dice.below(100)])
+    }
+
+    round.advance(at(19))
+    costs = verdicts(round).map(((cost, _)) => cost)
+    expect costs[0] == 91 and costs[1..].all(cost => cost == 0)
+    expect (round.scorecard().earned - 180).abs() <= 1
+  }
+}

@@ -12,6 +12,7 @@ pub type Round {
   pub readonly day: Day,
   pub readonly lucks: List<Luck>,
   pub readonly benchmarks: Benchmarks,
+  pub readonly is_practice: Bool,
   planner: Frozen<Planner>,
 }
   claim @lucks.size == @day.peeks.size
@@ -22,7 +23,7 @@ pub type Round {
   }
 
 pub fn Round.new(level: Level) -> Round {
-  claim identical(result.day, Day(level))
+  claim identical(result.day, Day(level)) and not result.is_practice
 
   planner = Planner(level)
   benchmarks = Benchmarks {
@@ -30,7 +31,7 @@ pub fn Round.new(level: Level) -> Round {
     erwin: nearest_point(planner.opening(level.allowance).worth),
   }
 
-  Round { day: Day(level), lucks: [], benchmarks, planner: Frozen.of(planner) }
+  Round { day: Day(level), lucks: [], benchmarks, is_practice: false, planner: Frozen.of(planner) }
 }
 
 fn points_without_peeking(level: Level) -> Int {
@@ -41,10 +42,52 @@ fn points_without_peeking(level: Level) -> Int {
 
 // Starts the same box afresh, without the work of planning it again.
 pub fn Round.restart(edit self) {
-  claim identical(self, Round { ..old self, day: Day(old @day.level), lucks: [] })
+  claim identical(self, Round {
+    ..old self,
+    day: Day(old @day.level),
+    lucks: [],
+    is_practice: false,
+  })
 
   @day = Day(@day.level)
   @lucks = []
+  @is_practice = false
+}
+
+// Returns to the start of a stretch, which is just after that many peeks. The rest is practice.
+pub fn Round.go_back(edit self, stretch: Size) {
+  require stretch <= @day.peeks.size
+  claim identical(self, Round { ..old self, day: @day, lucks: @lucks, is_practice: true })
+  claim @day.peeks == (old @day.peeks)[..stretch] and @lucks == (old @lucks)[..stretch]
+
+  @day.go_back(stretch)
+  @lucks.truncate(stretch)
+  @is_practice = true
+}
+
+// Whether `later` is `earlier` played on, with any number of waits and peeks.
+spec fn continues(later: Round, earlier: Round) -> Bool {
+  identical(later.day.level, earlier.day.level)
+    and identical(later.planner, earlier.planner)
+    and later.benchmarks == earlier.benchmarks
+    and later.day.peeks.size >= earlier.day.peeks.size
+    and later.day.peeks[..earlier.day.peeks.size] == earlier.day.peeks
+}
+
+// Take a round at its opening or just after a peek. However it's played on, going back to that
+// stretch gives the very same round again, apart from being practice.
+pub proof fn going_back_is_exact(then: Round, later: Round) {
+  require then.day.now == (then.day.peeks.last()?.at else then.day.level.opens)
+  require continues(later, then)
+  claim identical(gone_back(later, then.day.peeks.size), Round { ..then, is_practice: true })
+}
+
+spec fn gone_back(round: Round, stretch: Size) -> Round {
+  require stretch <= round.day.peeks.size
+
+  var changed = round
+  changed.go_back(stretch)
+  changed
 }
 
 pub fn Round.advance(edit self, ticks: Size) {
@@ -104,10 +147,16 @@ pub fn Round.scorecard(self) -> Scorecard {
   Scorecard(@day.points(), luck.in_whole_points(@lucks.sum()))
 }
 
-pub fn Round.stars(self) -> Stars {
-  // Stars go by the points with the luck taken out.
-  claim result == @benchmarks.stars_for(@day.points() - @scorecard().luck)
+// Practice has none, since its dice can be thrown again until they suit.
+pub fn Round.stars(self) -> Stars? {
+  claim (result is none) == @is_practice
 
+  // Stars go by the points with the luck taken out.
+  claim if result is some(won) {
+    won == @benchmarks.stars_for(@day.points() - @scorecard().luck)
+  }
+
+  if @is_practice { return none }
   @benchmarks.stars_for(@scorecard().earned)
 }
 

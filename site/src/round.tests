@@ -141,7 +141,7 @@ test "stars go by what was earned, and not by the score" {
 }
 
 // The score, the odds earned and the stars, for a day in the first box with just one peek.
-fn after_one_peek(tick: Tick, found: State) -> (Int, Int, Stars) {
+fn after_one_peek(tick: Tick, found: State) -> (Int, Int, Stars?) {
   var round = Round(boxes.all[0])
   round.advance(tick - round.day.now)
   expect round.peek([if found == :awake { 0 } else { 99 }])
@@ -163,4 +163,33 @@ test "the last box's benchmarks and stars go by Pepper's nap at 15:00" {
   benchmarks = Round(boxes.all[5]).benchmarks
   expect benchmarks == Benchmarks { idle: 470, erwin: 761 }
   expect benchmarks.star_marks() == [572, 660, 732]
+}
+
+// All that the page shows of a round while it's under way.
+fn as_shown(round: Round) -> (Day, List<Luck>, Scorecard, Tick?) {
+  (round.day, round.lucks, round.scorecard(), round.erwins_next_peek())
+}
+
+type Step = look_away(u8) | peek([Roll; 2]) | go_back(u8)
+
+test "going back gives the day as it was then, however often that's done" (steps: List<Step>) {
+  var round = Round(two_cats(5))
+  var starts: List<Round> = [round]
+  for step in steps {
+    match step {
+      :look_away(ticks) => round.advance(ticks)
+      :peek(rolls) => if round.peek(rolls) { starts.push(round) }
+      :go_back(choice) => {
+        stretch = Int(choice) % starts.size
+        round.go_back(stretch)
+        starts.truncate(stretch + 1)
+        expect as_shown(round) == as_shown(starts[stretch])
+      }
+    }
+  }
+
+  round.finish()
+  expect (round.stars() is none) == steps.any(step => step is :go_back(_))
+  round.restart()
+  expect round.stars() == 0 and as_shown(round) == as_shown(starts[0])
 }
