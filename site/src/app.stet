@@ -24,9 +24,10 @@ claim never uses Day.peek except [game.open_the_flaps]
 claim never uses Day.advance except [game.play_frame, round.points_without_peeking]
 claim never uses game.play_frame except [game.keep_time]
 
-// A peek or a restart makes the arrows jump, so no other code in game.stet may slip one in.
+// A peek, a restart or going back makes the arrows jump, so no other code may slip one in.
 claim never uses game.open_the_flaps except [game.peek, game.play_frame]
 claim never uses round.Round.restart except [game.start, game.reset]
+claim never uses Day.go_back except [game.go_back]
 
 // Stars are saved by this one route, which leaves out practice.
 claim never uses progress.record except [game.save_stars]
@@ -65,7 +66,11 @@ view Page() {
     </header>
     <tabs.Panel id="boxes" class="box-panel">
       <Briefing round={game.round}/>
-      if game.phase == :over { <Report round={game.round} costliest={@costliest}/> } else { <Stage/> }
+      if game.phase == :over {
+        <Report round={game.round} costliest={@costliest}/>
+      } else {
+        <Stage/>
+      }
       <Timeline day={game.day} costliest={@costliest}/>
       if game.review is some(review) {
         <Notebook round={game.round} review={review}/>

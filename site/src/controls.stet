@@ -44,7 +44,9 @@ view PeekButton() {
       <Icon name={icons.play}/>"Start the day"
     </button>
   } else if game.watcher == :erwin {
-    <button class="big" autofocus on.click={game.reset()}>"Erwin is watching. My turn!"</button>
+    <button class="big" autofocus on.click={game.take_my_turn()}>
+      "Erwin is watching. My turn!"
+    </button>
   } else {
     <button
       class="primary big"

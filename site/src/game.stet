@@ -51,6 +51,19 @@ pub fn start(chosen: Watcher) {
   settle()
 }
 
+// Returns to the start of one of a finished day's stretches. The player gets a pause to think.
+pub fn go_back(stretch: Size, chosen: Watcher) {
+  claim if not (old @round).day.is_over() { Round.go_back never called }
+  claim before Round.go_back(_, given) { given == stretch }
+
+  if not @day.is_over() { return }
+  @round.go_back(stretch)
+  @watcher = chosen
+  @chosen_phase = if chosen == :player { :paused } else { :running }
+  plan_erwins_peek()
+  settle()
+}
+
 // Holds off peeks for a moment. Call it when a press leaves the box or the Peek button in its
 // place, or the second half of a double click will waste one.
 pub action settle() {
@@ -62,6 +75,12 @@ pub action settle() {
 pub fn reset() {
   @round.restart()
   @chosen_phase = :ready
+}
+
+// Its button takes the focus from "Watch Erwin from here", so a key that's pressed twice there
+// would throw away the day that it had gone back into.
+pub fn take_my_turn() {
+  if not (@round.is_practice and settle.running) { reset() }
 }
 
 pub fn pause() {

@@ -1,6 +1,10 @@
 .notebook { display: grid; grid-template-columns: minmax(0, 1fr); gap: 8px; margin-top: 10px }
 .notebook :global(td) { white-space: normal }
 .peeks :global(:is(th, td):nth-child(-n + 2)) { width: 5em }
+
+/* A press that was meant for the Peek button goes past the buttons that have taken its place. */
+.new :global(button) { pointer-events: none }
+
 h2 { font-size: 1.3rem }
 .notebook :global(h3) { margin-top: 8px; font-size: 1.1rem }
 .luck { color: var(--luck) }

@@ -2,6 +2,7 @@
 import fields
 import extra/data_table
 import ./clock { time_text }
+import ./late_presses
 import ./luck
 import ./review { Review }
 import ./round { Round }
@@ -20,6 +21,7 @@ fn entries(round: Round) -> List<Entry> {
 }
 
 pub view Notebook(round: Round, review: Review) {
+  live presses = late_presses.watch()
   live columns = [
     data_table.column("number", "Peek"),
     data_table.column("time", "Time"),
@@ -28,7 +30,7 @@ pub view Notebook(round: Round, review: Review) {
   ]
   live table = data_table.table(entries(round), entry => "{entry.number}", @columns)
 
-  <section class="notebook">
+  <section class="notebook" class.new={@presses.are_likely}>
     <h2>"Lab notebook"</h2>
     <Stretches review={review}/>
     <h3>"What the peeks found"</h3>

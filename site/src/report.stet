@@ -1,46 +1,55 @@
 // The end of the day: the score, split into what was earned and what was luck.
 import ./boxes
 import ./game
+import ./late_presses
+import ./practice { TryAgain }
 import ./review { Stretch }
 import ./round { Round }
 import ./scorecard { Benchmarks, Scorecard }
 import ./stars { StarRow }
 import ./wording { signed }
 
-// The report appears just where the player has been pressing, and at a moment that they didn't
-// choose. So it takes the focus itself, and at first the pointer's presses too, or one peek too
-// many would press Play again.
+// The report takes the focus itself, and at first the pointer's presses too, or one peek too many
+// would press Play again.
 pub view Report(round: Round, costliest: Stretch?) {
-  var is_new = true
+  live presses = late_presses.watch()
   live card = round.scorecard()
   live stars = round.stars()
 
-  task let_late_presses_pass {
-    await sleep(1s)
-    @is_new = false
-  }
-
   <section
     class="report"
-    class.new={@is_new}
+    class.new={@presses.are_likely}
     aria-label="The day's report"
     tabindex="-1"
     autofocus
     on.keydown.space={if event.target_is_self { event.prevent_default() }}
   >
     <div class="summary">
+      match @stars {
+        none => {
+          <h2>"That was a practice day."</h2>
+          <p class="muted">
+            if game.watcher == :erwin { "Erwin finished it. " }
+            "The figures cover the whole day, and practice wins no stars."
+          </p>
+        }
+        some(_) if game.watcher == :erwin => {
+          <h2>"That's how Erwin does it."</h2>
+          <p class="muted">
+            "His luck changes from day to day, but the odds that he earns hardly do."
+          </p>
+        }
+        some(stars) => {
+          <StarRow stars={stars}/>
+          <h2>{wording.verdict(@card, stars, round.day.level)}</h2>
+          <p class="muted">
+            "Stars go by the odds earned: how well you played the answers that you got."
+          </p>
+        }
+      }
       if game.watcher == :erwin {
-        <h2>"That's how Erwin does it."</h2>
-        <p class="muted">
-          "His luck changes from day to day, but the odds that he earns hardly do."
-        </p>
         <button class="primary" on.click={game.reset()}>"My turn"</button>
-      } else if @stars is some(stars) {
-        <StarRow stars={stars}/>
-        <h2>{wording.verdict(@card, stars, round.day.level)}</h2>
-        <p class="muted">
-          "Stars go by the odds earned: how well you played the answers that you got."
-        </p>
+      } else {
         <WhatNext/>
       }
     </div>
@@ -52,7 +61,12 @@ pub view Report(round: Round, costliest: Stretch?) {
           <dt>"Score, of {round.day.level.most_points()}"</dt><dd>{@card.score}</dd>
         </div>
       </dl>
-      <Ruler card={@card} benchmarks={round.benchmarks} most={round.day.level.most_points()}/>
+      <Ruler
+        card={@card}
+        benchmarks={round.benchmarks}
+        most={round.day.level.most_points()}
+        shows_stars={not round.is_practice}
+      />
     </div>
     <Costliest named={costliest}/>
   </section>
@@ -65,6 +79,7 @@ view Costliest(named: Stretch?) {
         "The costliest stretch was " <b>{wording.times(stretch)}</b> ", which cost "
         <b>{wording.tenths(stretch.cost)}</b> ". {wording.advice(stretch.advice)}"
       </p>
+      <TryAgain stretch={stretch}/>
     } else {
       <p class="muted">"No stretch cost 1.0 or more."</p>
     }
@@ -84,7 +99,7 @@ view WhatNext() {
 }
 
 // The earned points are a bar from zero, and luck carries the end of it to the score.
-view Ruler(card: Scorecard, benchmarks: Benchmarks, most: Int) {
+view Ruler(card: Scorecard, benchmarks: Benchmarks, most: Int, shows_stars: Bool) {
   fn along(points: Int) -> F64 { 100.0 * F64(points.clamp(0, most)) / F64(most) }
 
   live luck_from = along(min(card.earned, card.score))
@@ -105,10 +120,12 @@ view Ruler(card: Scorecard, benchmarks: Benchmarks, most: Int) {
         style.width="{along(max(card.earned, card.score)) - @luck_from}%"
       ></div>
     </div>
-    for index, mark in benchmarks.star_marks() key index {
-      <p class="star-mark" class.reached={card.earned >= mark} style.left="{along(mark)}%">
-        "★" <span>{mark}</span>
-      </p>
+    if shows_stars {
+      for index, mark in benchmarks.star_marks() key index {
+        <p class="star-mark" class.reached={card.earned >= mark} style.left="{along(mark)}%">
+          "★" <span>{mark}</span>
+        </p>
+      }
     }
   </div>
 }

@@ -18,6 +18,20 @@
 /* A finger on the stage is a peek, so it mustn't also begin a scroll or a zoom. */
 .pressable { cursor: pointer; touch-action: none }
 
+.practice {
+  position: absolute;
+  inset: 0 0 auto;
+  border-radius: 18px 18px 0 0;
+  background: var(--cost);
+  color: var(--night);
+  font-size: 0.85rem;
+  font-weight: 600;
+  line-height: 22px;
+  text-align: center;
+}
+
+.stage:has(.practice) { padding-top: 28px }
+
 .latest {
   position: absolute;
   inset: auto 8px 5px;

@@ -18,12 +18,14 @@ pub view Stage() {
     @cats.any(cat => cat.schedule.any(due => due.activity != :nap and due.covers(game.day.now)))
 
   <div
+    id="stage"
     class="stage cats-{@cats.size}"
     role="presentation"
     class.pressable={game.can_peek}
     on.pointerdown={if event.button == 0 { game.peek() }}
     on.click={if game.phase == :ready { game.start(:player) }}
   >
+    if game.round.is_practice { <p class="practice">"Practice day · wins no stars"</p> }
     if @cats.size == 1 { <Skylight now={game.day.now}/> }
     for index, cat in @cats key index {
       <Station day={game.day} index={index} cat={cat}/>

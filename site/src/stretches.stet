@@ -1,7 +1,8 @@
 // The notebook's review: what each stretch of the day cost, and what Erwin would have done.
 import fields
 import extra/data_table
-import ./review { Review }
+import ./practice { TryAgain, WatchErwin }
+import ./review { Review, Stretch }
 import ./wording
 
 // `stretch` is none for the last line, which is the rounding.
@@ -18,6 +19,7 @@ pub view Stretches(review: Review) {
     data_table.column("stretch", "Stretch", sortable: false, numeric: false),
     data_table.column("cost", "Cost", sortable: false),
     data_table.column("advice", "From its start", has_data: false),
+    data_table.column("ways_back", "Practice", has_data: false),
   ]
   live table = data_table.table(lines(review), line => "{line.stretch else -1}", @columns)
 
@@ -32,14 +34,25 @@ pub view Stretches(review: Review) {
         <b class="cost">{wording.tenths(line.cost)}</b>
       } else if line.stretch is some(index) {
         stretch = review.stretches.get(index) else return
-        if field == "stretch" {
-          "{wording.times(stretch)}"
-        } else {
-          "{wording.advice(stretch.advice)}"
+        match field {
+          "stretch" => "{wording.times(stretch)}"
+          "advice" => "{wording.advice(stretch.advice)}"
+          else => <WaysBack stretch={stretch}/>
         }
       } else if field == "stretch" {
         "Rounding"
       }
     }
   </data_table.Table>
+}
+
+view WaysBack(stretch: Stretch) {
+  live which = "stretch {stretch.index + 1}, {wording.times(stretch)}"
+
+  if stretch.advice != :no_peeks_left {
+    <div class="ways-back">
+      <TryAgain stretch={stretch} class="small" aria-label="Try again from here: {@which}"/>
+      <WatchErwin stretch={stretch} class="small" aria-label="Watch Erwin from here: {@which}"/>
+    </div>
+  }
 }
