@@ -86,6 +86,14 @@ test "reading the help pauses the day, and its keys don't reach the cat" {
   expect tab.is_visible("Resume")
 }
 
+test "the help explains the review and practice" {
+  tab = open_tab("/")
+  tab.click("How it works")
+  for words in ["A stretch's cost is", "Try again from here", "Watch Erwin from here", "no stars"] {
+    expect tab.has_text(css("dialog"), words)
+  }
+}
+
 test "the sound stays off after a reload" {
   tab = open_tab("/")
   expect tab.attribute("Sound", "aria-pressed") == "true"

@@ -179,7 +179,12 @@ test "however the help is closed, doing that twice spends no peek, and a later p
   tab = one_second_in()
   if way == :click_button { tab.resize(360, 700) }
   if way == :click_over_box { tab.point_at(css(".stage"), 30.0, 100.0) }
-  if way == :click_over_peek_button { tab.hover("Peek") }
+  if way == :click_over_peek_button {
+    // At this width, the button reaches past the side of the help.
+    tab.resize(950, 800)
+    tab.point_at("Peek", 12.0, 24.0)
+  }
+
   tab.press_in("How it works", "enter")
   wait(1s)
   if way == :click_button { tab.hover("Back to the cats") }

@@ -21,13 +21,14 @@ pub view Help(on.close) {
           "peeks tend to hold a cat still. That's the quantum Zeno effect, which was seen in "
           "beryllium ions in 1990."
         </p>
-      </div>
-      <div>
         <h3>"The score"</h3>
         <p>
           "Each nap or meal pays up to 100 points: the cat's average chance of being asleep for the "
           "nap, or awake for the meal. You don't have to peek to collect them."
         </p>
+        <shortcuts.Sheet commands={keys.commands}/>
+      </div>
+      <div>
         <h3>"Odds and luck"</h3>
         <p>
           "Erwin has worked out the best way to play from every position, on five-minute marks. A "
@@ -36,7 +37,19 @@ pub view Help(on.close) {
           "you earned. Some answers leave more to waste than others, so the same peeks can earn "
           "different stars."
         </p>
-        <shortcuts.Sheet commands={keys.commands}/>
+        <h3>"The review"</h3>
+        <p>
+          "Peeks cut a day into stretches. A stretch's cost is what Erwin could expect from its "
+          "start, less the points gathered in it, less what he could expect after the peek that ends "
+          "it, on average. So that peek's answer never changes it. The costs add up to the gap between "
+          "his odds and yours, give or take rounding. Peeking between his marks can make one negative."
+        </p>
+        <h3>"Practice"</h3>
+        <p>
+          "After a day, go back to any stretch that had a peek left. “Try again from here” gives you "
+          "the day just as it was, paused, and new peeks throw fresh dice. “Watch Erwin from here” has "
+          "him play on. Either is a practice day, which wins no stars."
+        </p>
       </div>
     </div>
     <button class="primary" on.click={on.close()}>"Back to the cats"</button>
