@@ -1,5 +1,5 @@
 // What a day asks of the player: which cats are in the box, and when each should nap or eat.
-import ./arrow { Angle, State, turned }
+import ./arrow { Angle, State, full_turn, turned }
 import ./clock { Tick }
 
 pub const points_per_appointment = 100
@@ -28,6 +28,12 @@ pub data Cat { name: Text, coat: Coat, rate: Rate, schedule: List<Appointment> }
 // Where the arrow points once the cat has been left alone for `ticks` since it was seen in `state`.
 pub fn Cat.angle_after(self, state: State, ticks: Size) -> Angle {
   turned(state.angle, @rate * ticks)
+}
+
+pub fn Cat.ticks_per_turn(self) -> Size {
+  claim result * @rate == 3600
+
+  full_turn / @rate
 }
 
 // Every cat is asleep when the day opens.

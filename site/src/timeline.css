@@ -110,7 +110,7 @@ polyline {
   box-shadow: 0 0 0 2px var(--cost);
 }
 
-.legend {
+.legend, .rates {
   display: flex;
   flex-wrap: wrap;
   gap: 2px 20px;
@@ -118,6 +118,9 @@ polyline {
   color: var(--faint-ink);
   font-size: 0.8rem;
 }
+
+.rates { margin-top: 2px }
+.rates b { color: var(--ink) }
 
 .so-far::before, .ahead::before, .costly-key::before {
   content: "";
@@ -149,5 +152,5 @@ polyline {
   }
 
   .booking p { padding: 0 3px; font-size: 0.7rem }
-  .legend { margin-top: 4px; font-size: 0.7rem }
+  .legend, .rates { margin-top: 4px; font-size: 0.7rem }
 }

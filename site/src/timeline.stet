@@ -44,6 +44,11 @@ pub view Timeline(day: Day, costliest: Stretch?) {
       }
       <span class="aim">"Keep the line high for meals, and low for naps"</span>
     </p>
+    <p class="rates">
+      for index, cat in day.level.cats key index {
+        <span>"{cat.name}'s arrow goes round in " <b>{wording.turning_time(cat)}</b> "."</span>
+      }
+    </p>
   </section>
 }
 

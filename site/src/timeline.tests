@@ -122,3 +122,14 @@ test "the costliest stretch is marked at its times, for as long as the report is
   tab.press("r")
   expect tab.count(css(".costly")) == 0
 }
+
+test "the page says how long each cat's arrow takes to go round" {
+  tab = open_quietly()
+  expect tab.texts(css(".rates span")) == ["Mochi's arrow goes round in 6 hours."]
+  tab.click(css("[role=tab]:nth-child(6)"))
+  expect tab.texts(css(".rates span")) == [
+    "Mochi's arrow goes round in 6 hours.",
+    "Pepper's arrow goes round in 4 hours.",
+    "Fizz's arrow goes round in 3 hours.",
+  ]
+}

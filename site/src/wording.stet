@@ -1,7 +1,7 @@
 // The sentences and figures that the page says about a day.
-import ./clock { time_text }
+import ./clock { ticks_per_minute, time_text }
 import ./day { Peek }
-import ./level { Level }
+import ./level { Cat, Level }
 import ./review { Advice, Stretch, Tenths }
 import ./scorecard { Scorecard, Stars }
 
@@ -26,6 +26,13 @@ pub fn advice(given: Advice) -> Text {
     :look_away => "Erwin wouldn't have peeked."
     :no_peeks_left => "No peeks were left."
   }
+}
+
+// How long a cat's arrow takes to go round, such as "6 hours" or "2 hours 24 minutes".
+pub fn turning_time(cat: Cat) -> Text {
+  minutes = cat.ticks_per_turn() / ticks_per_minute
+  hours = (minutes / 60).with_noun("hour", "hours")
+  if minutes % 60 == 0 { hours } else { "{hours} {minutes % 60} minutes" }
 }
 
 // What a peek found, and the chance that each answer had.

@@ -13,6 +13,11 @@ test "a finding gives the chance of the answer that came, and not always that of
     == "Slow asleep (93% chance), Quick awake (30% chance)"
 }
 
+test "a turn is given in hours, and in minutes too for the quickest strays" {
+  times = [2, 3, 4, 5].map(rate => turning_time(Cat { name: "", coat: :cream, rate, schedule: [] }))
+  expect times == ["6 hours", "4 hours", "3 hours", "2 hours 24 minutes"]
+}
+
 test "the verdict mentions luck from a twentieth of the day's 400 points" {
   verdicts = [-20, 19, 20].map(luck => verdict(Scorecard(300, luck), 2, two_cats(1)))
   expect verdicts == [
