@@ -1,23 +1,37 @@
-.timeline { padding: 8px 30px 10px 76px; border-radius: 18px; background: var(--panel) }
-.lanes-1 { --lane-height: 140px }
-.lanes-2 { --lane-height: 76px }
-.lanes-3 { --lane-height: 56px }
+.timeline {
+  --label-height: 18px;
+  padding: 6px 30px 10px 76px;
+  border-radius: 18px;
+  background: var(--panel);
+}
+
+.lanes-1 { --lane-height: 116px }
+.lanes-2 { --lane-height: 60px }
+.lanes-3 { --lane-height: 44px }
 
 .hours, .lanes, .lane { position: relative }
-.hours { height: 26px; font-size: 0.8rem }
-.hours > * { position: absolute; top: 1px; padding: 1px 7px; transform: translateX(-50%) }
-.hour { color: var(--faint-ink) }
+
+/* The clock runs in a row of its own, under the hours. */
+.hours { height: 2.9em; font-size: 0.8rem; line-height: 1.4 }
+.hours > * { position: absolute; padding: 0 7px; transform: translateX(-50%) }
+.hour { top: 0; color: var(--faint-ink) }
 
 time {
+  bottom: 0;
   border-radius: 99px;
   background: var(--ink);
   color: var(--night);
   font-weight: 700;
-  box-shadow: 0 0 8px 10px var(--panel);
 }
 
-.lanes { display: grid; gap: 6px }
-.lane { height: var(--lane-height); border-radius: 6px; background: var(--night) }
+.lanes { display: grid; gap: 3px }
+
+.lane {
+  height: var(--lane-height);
+  margin-top: var(--label-height);
+  border-radius: 6px;
+  background: var(--night);
+}
 
 .owner {
   position: absolute;
@@ -28,35 +42,39 @@ time {
   font-weight: 600;
 }
 
-/* An appointment glows along the edge where it wants the wave, and has its label at the other. */
+/* An appointment glows along the edge where it wants the wave, and is labeled above the lane. */
 .booking {
   position: absolute;
   inset-block: 0;
-  display: flex;
-  justify-content: center;
-  padding: 3px 0;
   color: var(--tone);
   container-type: inline-size;
 }
 
-.booking.awake { align-items: end; border-top: 3px solid; --away: bottom }
-.booking.asleep { align-items: start; border-bottom: 3px solid; --away: top }
+.booking.awake { border-top: 3px solid; --away: bottom }
+.booking.asleep { border-bottom: 3px solid; --away: top }
 
 .booking {
   background: linear-gradient(to var(--away), color-mix(in srgb, var(--tone) 45%, transparent), color-mix(in srgb, var(--tone) 10%, transparent));
 }
 
 .booking p {
+  position: absolute;
   z-index: 1;
+  bottom: 100%;
+  left: 50%;
   display: flex;
   align-items: center;
   gap: 4px;
+  height: var(--label-height);
   font-size: 0.8rem;
   white-space: nowrap;
-  padding: 0 6px;
+  padding: 0 3px;
   border-radius: 99px;
-  background: #14122bcc;
+  background: var(--panel);
+  transform: translateX(-50%);
 }
+
+.booking.awake p { margin-bottom: 3px }
 
 .booking b { color: var(--ink) }
 
@@ -97,7 +115,7 @@ polyline {
 }
 
 .now, .peek-mark { position: absolute; inset-block: 0; border-left: 1px solid }
-.now { top: -5px; border-color: var(--ink) }
+.now { border-color: var(--ink) }
 .peek-mark { border-color: #ffffff2b }
 
 /* Its edge is a shadow, which shows even when the stretch is empty. */
@@ -136,11 +154,12 @@ polyline {
 .aim { margin-left: auto }
 
 @media (max-width: 700px) {
-  .timeline { padding: 6px 22px 6px 22px }
-  .lanes-1 { --lane-height: 110px }
-  .lanes-2 { --lane-height: 54px }
-  .lanes-3 { --lane-height: 40px }
-  .hours { font-size: 0.7rem; height: 22px }
+  .timeline { --label-height: 14px; padding: 4px 22px 6px 22px }
+  .lanes-1 { --lane-height: 96px }
+  .lanes-2 { --lane-height: 46px }
+  .lanes-3 { --lane-height: 36px }
+  .lanes { gap: 1px }
+  .hours { font-size: 0.7rem }
   .hour:nth-child(even), .aim { display: none }
 
   .owner {
@@ -151,6 +170,6 @@ polyline {
     transform: translateY(-50%) rotate(180deg);
   }
 
-  .booking p { padding: 0 3px; font-size: 0.7rem }
+  .booking p { font-size: 0.7rem }
   .legend, .rates { margin-top: 4px; font-size: 0.7rem }
 }

@@ -133,3 +133,22 @@ test "the page says how long each cat's arrow takes to go round" {
     "Fizz's arrow goes round in 3 hours.",
   ]
 }
+
+// At 8:40 the clock is between two hours, and the first appointments have their points.
+test "no label is over a wave or another label, and the clock is over no hour" {
+  set_time_limit(120s)
+  tab = start_box(6)
+  wait_for_time(tab, "8:40")
+  tab.press("p")
+  for width in [1280, 360] {
+    tab.resize(width, 800)
+    (labels, clock) = (tab.bounding_boxes(css(".booking p")), tab.bounding_box(css("time")))
+    for plot in tab.bounding_boxes(css(".plot")) {
+      expect not labels.any(label => label.overlaps(plot))
+    }
+
+    for label in labels { expect labels.count(other => other.overlaps(label)) == 1 }
+    expect not labels.any(label => label.overlaps(clock))
+    expect not tab.bounding_boxes(css(".hour")).any(hour => hour.overlaps(clock))
+  }
+}
