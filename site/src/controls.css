@@ -50,9 +50,16 @@
 }
 
 @media (max-width: 700px) {
+  .controls { gap: 4px 8px }
+  .big { grid-area: 3 / 1 / 4 / 3 }
+  .allowance { display: contents }
   .allowance p { font-size: 0.85rem; white-space: nowrap }
-  .pips { gap: 1px 4px; margin-top: 0 }
-  .pips span { width: 7px; height: 7px; background: var(--ink) }
+
+  /* The eyes have a row to themselves, which holds the largest allowance. */
+  .pips { grid-area: 2 / 1 / 3 / 3; gap: 2px 2.25vw; margin: 0 2px 2px }
+  .pips span { width: 9px; height: 9px }
+  .pips span:not(.spent) { background: radial-gradient(circle, var(--night) 1.5px, var(--ink) 2px) }
+
   .pace { gap: 4px }
   .pace button { padding-inline: 8px; font-size: 0.85rem }
   .pause { width: 88px }

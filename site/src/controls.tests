@@ -195,3 +195,15 @@ test "however the help is closed, doing that twice spends no peek, and a later p
   tab.press("space")
   expect peeks_left(tab) == 13.0
 }
+
+test "on a phone, the eyes for the largest allowance are in one row, with gaps between them" {
+  tab = open_quietly()
+  tab.resize(each(320, 390), 700)
+  tab.click(css("[role=tab]:nth-child(2)"))
+  eyes = tab.bounding_boxes(css(".pips span"))
+  expect eyes.size == 18 and not tab.overflows_horizontally(css("html"))
+  for index in 1..eyes.size {
+    (left, right) = (eyes[index - 1], eyes[index])
+    expect right.y == left.y and right.x - (left.x + left.width) >= 3.0
+  }
+}

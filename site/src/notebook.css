@@ -8,3 +8,10 @@
 h2 { font-size: 1.3rem }
 .notebook :global(h3) { margin-top: 8px; font-size: 1.1rem }
 .luck { color: var(--luck) }
+
+/* On a phone, each cat has one line. */
+@media (max-width: 700px) {
+  .peeks :global(:is(th, td):nth-child(n)) { width: auto; min-width: 0; padding-inline: 4px; font-size: 0.8rem }
+  .peeks :global(th:not([aria-sort]) svg) { display: none }
+  .finding { display: block; white-space: nowrap }
+}

@@ -9,13 +9,13 @@ import ./round { Round }
 import ./stretches { Stretches }
 import ./wording
 
-data Entry { number: Int, time: Int, found: Text, luck: F64 }
+data Entry { number: Int, time: Int, found: List<Text>, luck: F64 }
 Entry is fields.Fields
 
 fn entries(round: Round) -> List<Entry> {
   List.filled_by(round.day.peeks.size, index => {
     peek = round.day.peeks[index]
-    found = wording.findings(round.day.level, peek)
+    found = wording.findings_by_cat(round.day.level, peek)
     Entry { number: index + 1, time: peek.at, found, luck: luck.in_points(round.lucks[index]) }
   })
 }
@@ -47,6 +47,11 @@ pub view Notebook(round: Round, review: Review) {
       view cell(entry, field) {
         match field {
           "time" => "{time_text(entry.time)}"
+          "found" => {
+            for cat, finding in entry.found key cat {
+              <span class="finding">{finding} if cat + 1 < entry.found.size { ", " }</span>
+            }
+          }
           "luck" => <span class="luck">{wording.signed(entry.luck, places: 1)}</span>
           else => "{@table.cell_text(entry, field)}"
         }

@@ -1,6 +1,7 @@
 import test_tabs { BrowserTab, css, role, wait }
 import ./reading {
-  attribute_of, awake_percent, number_in, open_quietly, start_day, wait_for_report, wait_for_time,
+  attribute_of, awake_percent, number_in, open_quietly, start_box, start_day, wait_for_report,
+  wait_for_time,
 }
 
 with test_tabs
@@ -187,4 +188,20 @@ test "the keyboard can use a new report at once" {
   tab.press("tab")
   tab.press("enter")
   expect tab.is_visible("Start the day")
+}
+
+// A second peek at the same instant has three chances of 100%, which are the longest to write.
+test "on a phone, the notebook takes three lines for a peek at three cats" {
+  set_time_limit(120s)
+  tab = start_box(6)
+  wait(3s)
+  for _ in 0..2 { tab.press("space") }
+  wait_for_report(tab)
+  for width in [320, 390] {
+    tab.resize(width, 700)
+    lines = tab.bounding_boxes(css(".finding"))
+    expect lines.size == 6 and lines.all(line => line.height < 24.0)
+    expect tab.bounding_boxes(css(".peeks tbody tr")).all(row => row.height < 4.0 * lines[0].height)
+    expect not tab.overflows_horizontally(css("html, .peeks"))
+  }
 }

@@ -97,6 +97,7 @@ h3 { font-size: 1.3rem }
 
 @media (max-width: 700px) {
   .stage { gap: 6px; min-height: 0; padding: 8px 8px 24px; --floor: 42px }
+  .stage:not(.cats-1) .box { max-width: 80px }
   h3 { font-size: 1.05rem }
   .chance { font-size: 0.8rem }
   .duty { min-width: 0; padding: 1px 6px; font-size: 0.7rem }

@@ -36,13 +36,13 @@ pub fn turning_time(cat: Cat) -> Text {
 }
 
 // What a peek found, and the chance that each answer had.
-pub fn findings(level: Level, peek: Peek) -> Text {
-  List
-    .filled_by(level.cats.size, cat => {
-      sighting = peek.sightings[cat]
-      "{level.cats[cat].name} {sighting.found.name} ({sighting.chance()}% chance)"
-    })
-    .join(", ")
+pub fn findings(level: Level, peek: Peek) -> Text { findings_by_cat(level, peek).join(", ") }
+
+pub fn findings_by_cat(level: Level, peek: Peek) -> List<Text> {
+  List.filled_by(level.cats.size, cat => {
+    sighting = peek.sightings[cat]
+    "{level.cats[cat].name} {sighting.found.name} ({sighting.chance()}% chance)"
+  })
 }
 
 type Fortune = unlucky | even | lucky
