@@ -69,6 +69,7 @@ dt { color: inherit }
 
 .benchmark { position: absolute; z-index: 1; bottom: 38px; padding: 0 6px; white-space: nowrap }
 .idle { top: 22px; border-left: 1px solid }
+.past-half { border-left: 0; border-right: 1px solid; transform: translateX(-100%) }
 .erwin { top: 2px; border-right: 1px solid }
 
 .star-mark {

@@ -105,7 +105,11 @@ view Ruler(card: Scorecard, benchmarks: Benchmarks, most: Int, shows_stars: Bool
   live luck_from = along(min(card.earned, card.score))
 
   <div class="ruler">
-    <p class="benchmark idle" style.left="{along(benchmarks.idle)}%">
+    <p
+      class="benchmark idle"
+      class.past-half={2 * benchmarks.idle > most}
+      style.left="{along(benchmarks.idle)}%"
+    >
       "Never peeking: {benchmarks.idle}"
     </p>
     <p class="benchmark erwin" style.right="{100.0 - along(benchmarks.erwin)}%">

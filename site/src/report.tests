@@ -205,3 +205,15 @@ test "on a phone, the notebook takes three lines for a peek at three cats" {
     expect not tab.overflows_horizontally(css("html, .peeks"))
   }
 }
+
+test "on a phone, the last box's benchmark for never peeking is clear of Erwin's line" {
+  set_time_limit(120s)
+  tab = start_box(6)
+  wait_for_report(tab)
+  tab.resize(360, 700)
+  expect tab.texts(css(".benchmark")) == ["Never peeking: 470", "Erwin, the expert: 761"]
+  (idle, erwin) = (tab.bounding_box(css(".idle")), tab.bounding_box(css(".erwin")))
+  track = tab.bounding_box(css(".track"))
+  expect (idle.x + idle.width).is_near(track.x + track.width * 470.0 / 900.0, 1.0)
+  expect idle.x >= track.x and idle.x + idle.width < erwin.x + erwin.width
+}
