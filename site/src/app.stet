@@ -27,10 +27,11 @@ claim never uses game.play_frame except [game.keep_time]
 // A peek, a restart or going back makes the arrows jump, so no other code may slip one in.
 claim never uses game.open_the_flaps except [game.peek, game.play_frame]
 claim never uses round.Round.restart except [game.start, game.reset]
-claim never uses Day.go_back except [game.go_back]
+claim never uses Day.go_back except [round.Round.go_back]
+claim never uses round.Round.go_back except [game.rewind]
 
-// Stars are saved by this one route, which leaves out practice.
-claim never uses progress.record except [game.save_stars]
+// Only `progress.record` may save stars, and it can't be given a practice day.
+claim never uses Storage.set except [progress.record, sound.toggle]
 
 view Page() {
   var shows_help = false

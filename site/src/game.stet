@@ -53,15 +53,25 @@ pub fn start(chosen: Watcher) {
 
 // Returns to the start of one of a finished day's stretches. The player gets a pause to think.
 pub fn go_back(stretch: Size, chosen: Watcher) {
-  claim if not (old @round).day.is_over() { Round.go_back never called }
-  claim before Round.go_back(_, given) { given == stretch }
-
-  if not @day.is_over() { return }
-  @round.go_back(stretch)
+  if not rewind(stretch) { return }
   @watcher = chosen
   @chosen_phase = if chosen == :player { :paused } else { :running }
   plan_erwins_peek()
   settle()
+}
+
+fn rewind(stretch: Size) -> Bool {
+  // It's the day on the screen that goes back, and never one that's still being played.
+  claim result == (old @round).day.is_over()
+  claim if result {
+    @round.is_practice and @round.day.peeks == (old @round).day.peeks[..stretch]
+  } else {
+    identical(@round, old @round)
+  }
+
+  if not @day.is_over() { return false }
+  @round.go_back(stretch)
+  true
 }
 
 // Holds off peeks for a moment. Call it when a press leaves the box or the Peek button in its
@@ -161,14 +171,8 @@ task keep_time {
     last_frame = now
     play_frame(ticks_owed.to_int() else panic("a frame's length is a number"))
     ticks_owed -= ticks_owed.floor()
-    if @day.is_over() and @watcher == :player { save_stars() }
+    if @day.is_over() and @watcher == :player and not @round.is_practice { progress.record(@round) }
   }
-}
-
-fn save_stars() {
-  claim if (old @round).is_practice { progress.record never called }
-
-  if @round.stars() is some(won) { progress.record(@day.level.title, won) }
 }
 
 task pause_when_hidden {

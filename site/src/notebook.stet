@@ -49,7 +49,9 @@ pub view Notebook(round: Round, review: Review) {
           "time" => "{time_text(entry.time)}"
           "found" => {
             for cat, finding in entry.found key cat {
-              <span class="finding">{finding} if cat + 1 < entry.found.size { ", " }</span>
+              <span class="finding">
+                {finding} if cat + 1 < entry.found.size { ", " }
+              </span>
             }
           }
           "luck" => <span class="luck">{wording.signed(entry.luck, places: 1)}</span>

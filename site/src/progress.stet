@@ -1,6 +1,7 @@
 // The most stars that the player has won in each box, which the browser keeps.
 import json { Json }
 import storage
+import ./round { Round }
 import ./scorecard { Stars }
 
 // It goes by a box's title.
@@ -11,6 +12,10 @@ live saved = storage.slot("watched-cat-progress", Progress {})
 
 pub fn stars_of(title: Str) -> Stars { @saved.value.stars.get(title) else 0 }
 
-pub fn record(title: Str, stars: Stars) {
+pub fn record(round: Round) {
+  proved require not round.is_practice
+
+  title = round.day.level.title
+  stars = round.stars() else panic("only practice has no stars")
   @saved.change(it => it.stars[title] = max(stars, it.stars.get(title) else 0))
 }

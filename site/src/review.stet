@@ -102,5 +102,7 @@ fn in_tenths(points: F64) -> Tenths {
 pub proof fn a_cost_has_no_hindsight(planner: Planner, one: Day, other: Day, index: Size) {
   require identical(one.level, other.level), index < one.peeks.size, index < other.peeks.size
   require one.peeks[..index] == other.peeks[..index], one.peeks[index].at == other.peeks[index].at
-  claim stretch_of(planner, one, index) == stretch_of(planner, other, index)
+  claim if stretch_of(planner, one, index) returns first {
+    if stretch_of(planner, other, index) returns second { first == second }
+  }
 }

@@ -103,6 +103,9 @@ fn expect_only_rounding(round: Round) {
     + 50 * (peeks + 1)
     + 5 * level.cats.size * peeks
   expect 100 * review_of(round).rounding.abs() <= thousandths
+
+  // So the report never offers to try again from a stretch that has no peek to try.
+  expect verdicts(round).all(((cost, advice)) => advice != :no_peeks_left or cost == 0)
 }
 
 test "in a small box, the costs account for the whole gap, give or take rounding" (

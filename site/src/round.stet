@@ -74,6 +74,11 @@ spec fn continues(later: Round, earlier: Round) -> Bool {
     and later.day.peeks[..earlier.day.peeks.size] == earlier.day.peeks
 }
 
+pub proof fn playing_on_adds_up(first: Round, second: Round, third: Round) {
+  require continues(second, first), continues(third, second)
+  claim continues(third, first)
+}
+
 // Take a round at its opening or just after a peek. However it's played on, going back to that
 // stretch gives the very same round again, apart from being practice.
 pub proof fn going_back_is_exact(then: Round, later: Round) {
@@ -94,7 +99,7 @@ pub fn Round.advance(edit self, ticks: Size) {
   // Only the time changes, so looking away spends no peek and brings no luck.
   claim @day.now == min(old @day.now + ticks, @day.level.closes)
   claim identical(@day.peeks, old @day.peeks) and identical(@day.level, old @day.level)
-  claim identical(self, Round { ..old self, day: @day })
+  claim identical(self, Round { ..old self, day: @day }) and continues(self, old self)
 
   // An unwatched arrow never jumps.
   claim every index, cat in @day.level.cats {
@@ -110,10 +115,12 @@ pub fn Round.peek(edit self, rolls: [Roll]) -> Bool {
   claim if not result { identical(self, old self) }
   claim @day.now == old @day.now and identical(@day.level, old @day.level)
   claim identical(self, Round { ..old self, day: @day, lucks: @lucks })
+  claim continues(self, old self)
 
   // It spends one peek, and leaves the earlier ones as they were.
   claim if result { @day.peeks_left() == old @day.peeks_left() - 1 }
   claim @day.peeks[..old @day.peeks.size] == old @day.peeks
+  claim if result { @day.peeks[old @day.peeks.size].at == @day.now }
 
   // Each arrow snaps to the answer that its own roll gives at the displayed chance.
   claim if result {
@@ -167,6 +174,11 @@ pub fn Round.review(self) -> Review? {
   claim if result is some(shown) {
     shown.stretches.sum(stretch => stretch.cost) + shown.rounding
       == 10 * (@benchmarks.erwin - @scorecard().earned)
+  }
+
+  // Its stretches are those of this round's own day and planner.
+  claim if result is some(shown) {
+    shown == Review(@planner, @day, @benchmarks.erwin - @scorecard().earned)
   }
 
   if not @day.is_over() { return none }
