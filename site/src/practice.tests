@@ -148,6 +148,20 @@ test "a key that's pressed twice goes back, and does nothing else" {
   expect is_marked_as_practice(tab) and peeks_left(tab) == 14.0
 }
 
+test "Tab goes from the report to each way back, and going back leaves the focus on Peek" {
+  set_time_limit(120s)
+  tab = idle_day()
+  tab.focus("Next box")
+  for stop in [css(".costliest button"), css(".stretches"), try_again(1), watch_erwin(1)] {
+    tab.press("tab")
+    expect tab.is_focused(stop)
+  }
+
+  tab.press("shift+tab")
+  tab.press("enter")
+  expect tab.is_focused("Peek") and is_marked_as_practice(tab)
+}
+
 // The report's button leaves the box in its place.
 test "a double click goes back, and spends no peek" {
   set_time_limit(180s)
