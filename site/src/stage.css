@@ -103,3 +103,21 @@ h3 { font-size: 1.3rem }
   .duty { min-width: 0; padding: 1px 6px; font-size: 0.7rem }
   .latest { bottom: 2px; font-size: 0.7rem; line-height: 1.3; height: 2.6em; align-content: center }
 }
+
+/* A third of a phone is too narrow for the longest duty. Every pill has room for two lines, so that
+   nothing moves when a duty changes, and the boxes give up the height that this takes. */
+@media (max-width: 440px) {
+  .cats-3 .duty {
+    display: grid;
+    align-content: center;
+    width: 100%;
+    min-height: 30px;
+    padding-inline: 2px;
+    border-radius: 10px;
+    line-height: 1.15;
+    white-space: normal;
+  }
+
+  .stage.cats-3 header { width: 100% }
+  .stage.cats-3 .box { max-width: 68px }
+}
