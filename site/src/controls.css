@@ -65,3 +65,13 @@
   .pause { width: 88px }
   .watch { width: 132px }
 }
+
+/* The small buttons need the whole of their row here, so the count goes beside the big one. */
+@media (max-width: 440px) {
+  .controls { grid-template-columns: 6.5em minmax(0, 1fr) }
+  .pace { grid-area: 1 / 1 / 2 / 3 }
+  .segmented { margin-right: auto }
+  .allowance p { grid-area: 3 / 1 }
+  .big { grid-area: 3 / 2 }
+  .big:not(.primary) { line-height: 1.15; white-space: normal }
+}

@@ -1,5 +1,7 @@
 import test_tabs { BrowserTab, css, wait }
-import ./reading { arrow_degrees, awake_percent, peeks_left, open_quietly }
+import ./reading {
+  arrow_degrees, awake_percent, peeks_left, open_quietly, start_box, wait_for_time,
+}
 
 with test_tabs
 
@@ -206,4 +208,40 @@ test "on a phone, the eyes for the largest allowance are in one row, with gaps b
     (left, right) = (eyes[index - 1], eyes[index])
     expect right.y == left.y and right.x - (left.x + left.width) >= 3.0
   }
+}
+
+// Each height is what the controls took up at that width before they had a Skip button.
+fn expect_controls_to_fit(tab: BrowserTab) {
+  for (width, height) in [
+    (320, 115.0),
+    (360, 115.0),
+    (440, 115.0),
+    (441, 115.0),
+    (740, 109.1),
+    (961, 70.0),
+  ] {
+    tab.resize(width, 700)
+    controls = tab.bounding_box(css(".controls"))
+    expect controls.height <= height
+    expect not tab.overflows_horizontally(css("html, .allowance p, .controls button"))
+    parts = tab.bounding_boxes(css(".allowance p, .pips, .controls button"))
+    for index, part in parts {
+      expect part.x >= controls.x and part.x + part.width <= controls.x + controls.width
+      expect not parts[..index].any(other => other.overlaps(part))
+    }
+  }
+}
+
+test "the count and every control are whole and apart, and are no taller than they were" {
+  set_time_limit(120s)
+  tab = start_box(6)
+  wait_for_time(tab, "10:40")
+  tab.press("p")
+  expect tab.is_visible("14 peeks left") and tab.is_visible("Resume")
+  expect_controls_to_fit(tab)
+  tab.press("r")
+  expect_controls_to_fit(tab)
+  tab.click("Show me how")
+  expect tab.is_visible("Erwin is watching. My turn!")
+  expect_controls_to_fit(tab)
 }
