@@ -43,6 +43,11 @@ pub fn Day.peeks_left(self) -> Size {
 
 pub fn Day.can_peek(self) -> Bool { @peeks_left() > 0 and not @is_over() }
 
+// When a skip from now would end. Without a peek, there's nothing to stop for.
+pub fn Day.end_of_skip(self) -> Tick {
+  if @peeks_left() == 0 { @level.closes } else { @level.next_stop(@now) }
+}
+
 // Where a cat's arrow was at `tick`, after any peek at that tick. For a tick that's still to come,
 // it's where the arrow will be if nobody peeks.
 pub fn Day.angle_at(self, cat: Size, tick: Tick) -> Angle {

@@ -1,4 +1,5 @@
-import ./clock { at, ticks_per_hour }
+import ./boxes
+import ./clock { at, ticks_per_hour, time_text }
 import ./samples { two_cats }
 
 test "each cat turns at its own rate" {
@@ -79,4 +80,34 @@ test "arrows and points agree with a model that turns each arrow a tick at a tim
     expect day.peeks_left() == peeks_left
     expect day.points() == totals.sum(total => (total + 150) / 300)
   }
+}
+
+test "skips go through every cat's stops in order, once each, and then to the close" {
+  var day = Day(boxes.all[5]), stops = List<Text>()
+  while not day.is_over() {
+    day.advance(day.end_of_skip() - day.now)
+    stops.push(time_text(day.now))
+  }
+
+  expect stops.join(" ") == "9:30 10:30 11:30 12:00 13:00 15:00 16:00 18:30 19:30 20:00"
+}
+
+test "a skip ends at the very next tick if that's a stop, unless no peeks are left" {
+  var day = Day(two_cats(2))
+  day.advance(ticks_per_hour - 1)
+  expect day.peek([0, 0]) and day.end_of_skip() == at(13)
+  expect day.peek([0, 0]) and day.end_of_skip() == at(14)
+}
+
+test "in any box, a skip ends where a tick-by-tick search first sees a duty change" (seed: u16) {
+  level = boxes.level_of(each(0..=boxes.strays_index), seed)
+  var day = Day(level)
+  day.advance(Int(seed) % (level.closes - level.opens))
+  var tick = day.now + 1
+  duties = level.cats.flat_map(cat => cat.schedule)
+  while tick < level.closes and duties.all(due => due.covers(tick) == due.covers(day.now)) {
+    tick += 1
+  }
+
+  expect day.end_of_skip() == tick
 }

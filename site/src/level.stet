@@ -49,3 +49,17 @@ pub data Level {
 pub fn Level.most_points(self) -> Int {
   points_per_appointment * @cats.sum(cat => cat.schedule.size)
 }
+
+// A stop is a moment when any cat's nap or meal begins or ends. The close stands in for one if
+// there's none left before it.
+pub fn Level.next_stop(self, now: Tick) -> Tick {
+  var next = @closes
+  for cat in @cats {
+    for due in cat.schedule {
+      if now < due.from { next = min(next, due.from) }
+      if now < due.to { next = min(next, due.to) }
+    }
+  }
+
+  next
+}
