@@ -10,9 +10,13 @@ import ./sound
 // A hidden or busy tab misses frames. The day waits for it, since catching up would be a jump.
 const longest_frame_ms = 50.0
 
+// The most that a frame may move the day on. A skip takes this step every time, and no longer one,
+// so that the arrows turn all the way there and don't jump.
+const longest_step = 11
+
 const settling_time = 400ms
 
-pub type Phase = ready | running | paused | over
+pub type Phase = ready | running | skipping(until: Tick) | paused | over
 
 pub type Watcher = player | erwin
 
@@ -34,8 +38,12 @@ var erwins_next_peek: Tick? = none
 pub live day = @round.day
 pub live phase = if @day.is_over() { Phase.over } else { @chosen_phase }
 pub live review = @round.review()
-pub live is_under_way = @phase is :running | :paused
-pub live can_peek = @watcher == :player and @is_under_way and @day.can_peek() and not settle.running
+live is_moving = @phase is :running | :skipping(_)
+pub live is_under_way = @is_moving or @phase == :paused
+
+// A press during a skip was probably meant for its stop, so it isn't spent on the way.
+pub live can_peek =
+  @watcher == :player and @phase is :running | :paused and @day.can_peek() and not settle.running
 
 pub fn open_box(index: Int) {
   @box_index = index
@@ -96,13 +104,19 @@ pub fn take_my_turn() {
 pub fn pause() {
   claim identical(@round, old @round)
 
-  if @phase == :running { @chosen_phase = :paused }
+  if @is_moving { @chosen_phase = :paused }
 }
 
 pub fn toggle_pause() {
   claim identical(@round, old @round)
 
   if @phase == :paused { @chosen_phase = :running } else { pause() }
+}
+
+pub fn skip() {
+  claim identical(@round, old @round)
+
+  if @phase is :running | :paused { @chosen_phase = :skipping(@day.end_of_skip()) }
 }
 
 pub fn set_speed(chosen: Speed) {
@@ -159,8 +173,13 @@ fn play_frame(ticks: Size) {
   }
 }
 
+fn skip_frame(until: Tick) {
+  play_frame(min(longest_step, until - @day.now))
+  if @day.now == until { @chosen_phase = :paused }
+}
+
 task keep_time {
-  run while @phase == :running
+  run while @is_moving
 
   var last_frame = await Window.next_frame(), ticks_owed = 0.0
   loop {
@@ -169,7 +188,11 @@ task keep_time {
     now = await Window.next_frame()
     ticks_owed += min(now - last_frame, longest_frame_ms) / 1000.0 * @speed.ticks_per_second
     last_frame = now
-    play_frame(ticks_owed.to_int() else panic("a frame's length is a number"))
+    match @phase {
+      :skipping(until) => skip_frame(until)
+      else => play_frame(ticks_owed.to_int() else panic("a frame's length is a number"))
+    }
+
     ticks_owed -= ticks_owed.floor()
     if @day.is_over() and @watcher == :player and not @round.is_practice { progress.record(@round) }
   }

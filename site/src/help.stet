@@ -26,6 +26,11 @@ pub view Help(on.close) {
           "Each nap or meal pays up to 100 points: the cat's average chance of being asleep for the "
           "nap, or awake for the meal. You don't have to peek to collect them."
         </p>
+        <h3>"Skipping"</h3>
+        <p>
+          "Skip hurries to the next start or end of a nap or meal, and pauses there. With none of "
+          "those left, or no peeks, it finishes the day. It scores the same as waiting."
+        </p>
         <shortcuts.Sheet commands={keys.commands}/>
       </div>
       <div>

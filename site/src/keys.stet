@@ -2,11 +2,12 @@
 import widgets/shortcuts { Command }
 import ./game
 
-pub type Shortcut = peek | pause | reset
+pub type Shortcut = peek | pause | skip | reset
 
 pub const commands: List<Command<Shortcut>> = [
   Command { id: :peek, label: "Peek", keys: "space" },
   Command { id: :pause, label: "Pause or resume", keys: "p" },
+  Command { id: :skip, label: "Skip", keys: "s" },
   Command { id: :reset, label: "Start over", keys: "r" },
 ]
 
@@ -28,6 +29,7 @@ pub fn press(event: KeyEvent) {
   match shortcut {
     :peek => game.peek()
     :pause => game.toggle_pause()
+    :skip => game.skip()
     :reset => game.reset()
   }
 }

@@ -1,0 +1,224 @@
+import test_tabs { BrowserTab, becomes_true, css, wait }
+import ./reading {
+  arrow_degrees, attribute_of, awake_percent, number_in, open_quietly, peeks_left, start_box,
+  wait_for_report, wait_for_time,
+}
+
+with test_tabs
+
+fn paused_at(box: Int, time: Str) -> BrowserTab {
+  tab = start_box(box)
+  wait_for_time(tab, time)
+  tab.press("p")
+  tab
+}
+
+fn clock(tab: BrowserTab) -> Text { tab.texts(css("time"))[0] }
+
+fn score(tab: BrowserTab) -> F64 { number_in(tab.texts(css(".tally dd"))[0]) }
+
+fn saved_stars(tab: BrowserTab) -> Text {
+  attribute_of(tab, "[aria-selected=true] .stars", "aria-label")
+}
+
+fn expect_to_stop_at(tab: BrowserTab, time: Str) {
+  expect becomes_true(20s, () => tab.is_visible("Resume"))
+  wait(1s)
+  expect clock(tab) == time and tab.is_visible("Resume")
+}
+
+test "a paused day skips to the end of the nap, and spends no peek" {
+  tab = paused_at(1, "14:58")
+  tab.press("s")
+  expect_to_stop_at(tab, "15:00")
+  expect (awake_percent(tab, "Mochi"), peeks_left(tab), score(tab)) == (100.0, 14.0, 50.0)
+}
+
+test "a running day skips to any cat's stop, and resumes at the speed that it had" {
+  tab = start_box(6)
+  wait_for_time(tab, "10:28")
+  tab.press("s")
+  expect_to_stop_at(tab, "10:30")
+  expect tab.texts(css(".chance.awake")) == ["93% awake", "85% awake", "25% awake"]
+  expect score(tab) == 132.0 and tab.attribute("2×", "aria-pressed") == "true"
+  before = arrow_degrees(tab, "Mochi")
+  tab.click("Resume")
+  wait(1s)
+  expect arrow_degrees(tab, "Mochi").is_near(before + 40.0, 2.1)
+}
+
+test "from one stop, a skip goes to the next, and no further for a key that's held" {
+  tab = paused_at(3, "10:00")
+  tab.key_down("s")
+  for _ in 0..60 {
+    wait(100ms)
+    tab.key_repeat("s")
+  }
+
+  tab.key_up("s")
+  expect_to_stop_at(tab, "13:00")
+  expect (awake_percent(tab, "Fizz"), peeks_left(tab), score(tab)) == (75.0, 4.0, 91.0)
+}
+
+test "with no peeks left, a skip ends the day" {
+  set_time_limit(120s)
+  tab = paused_at(3, "9:30")
+  for _ in 0..4 { tab.press("space") }
+  tab.press("s")
+  wait_for_report(tab)
+  expect tab.texts(css(".report dd")) == ["179", "0", "179"]
+  expect tab.texts(css(".stretches .cost"))[..5] == ["18.4", "28.7", "43.6", "69.1", "0.0"]
+}
+
+// Plays the first box from its opening with one peek, at 13:00, and skips its last two minutes.
+fn peek_once_and_skip_the_end(tab: BrowserTab) {
+  wait_for_time(tab, "13:00")
+  tab.press("space")
+  wait_for_time(tab, "18:58")
+  tab.press("p")
+  tab.press("s")
+  wait_for_report(tab)
+}
+
+// A day that finds Mochi asleep wins no stars, so the tries before the last save none.
+test "a day that's skipped to its close wins and saves its stars, unless it's practice" {
+  set_time_limit(180s)
+  is_practice = each(false, true)
+  try_from_the_opening = css(".stretches tr:first-child button:first-child")
+  tab = start_box(1)
+  wait_for_report(tab)
+  loop {
+    tab.press_in(if is_practice { try_from_the_opening } else { "Play again" }, "enter")
+    tab.press(if is_practice { "p" } else { "enter" })
+    expect saved_stars(tab) == "0 of 3 stars"
+    peek_once_and_skip_the_end(tab)
+    if tab.has_text(css(".peeks"), "Mochi awake") { break }
+  }
+
+  expect tab.texts(css(".report dd")) == ["158", "−34", "124"]
+  if is_practice {
+    expect tab.count(css(".report .stars, .star-mark")) == 0
+  } else {
+    expect attribute_of(tab, ".report .stars", "aria-label") == "2 of 3 stars"
+  }
+
+  tab.reload()
+  expect saved_stars(tab) == if is_practice { "0 of 3 stars" } else { "2 of 3 stars" }
+}
+
+// A stretch only costs 0.0 if it ends on the very mark that he had planned.
+test "Erwin makes every peek and gives his own report, whether his day is skipped in part or all" {
+  set_time_limit(120s)
+  tab = open_quietly()
+  tab.set_frame_rate(20)
+  tab.click("Show me how")
+  if each(true, false) {
+    wait_for_time(tab, "18:58")
+  } else {
+    for stop in ["15:00", "17:30"] {
+      tab.press("s")
+      expect_to_stop_at(tab, stop)
+    }
+
+    tab.press("s")
+    expect_to_stop_at(tab, "18:30")
+  }
+
+  tab.press("s")
+  wait_for_report(tab)
+  expect tab.is_visible("That's how Erwin does it.")
+  expect number_in(tab.texts(css(".earned dd"))[0]).is_near(190.0, 1.0)
+  costs = tab.texts(css(".stretches .cost"))
+  expect costs.size > 6 and costs[..costs.size - 1].all(cost => cost == "0.0")
+  tab.reload()
+  expect saved_stars(tab) == "0 of 3 stars"
+}
+
+test "S changes nothing before the day or on its report" {
+  tab = if each(true, false) { open_quietly() } else { start_box(1) }
+  wait(12s)
+  before = tab.screen()
+  expect tab.is_visible("Start the day") or tab.is_visible("Play again")
+  tab.press("s")
+  wait(1s)
+  expect tab.screen() == before
+}
+
+test "the help lists S for Skip, which changes nothing while it's open, or afterward" {
+  set_time_limit(120s)
+  tab = paused_at(1, "12:30")
+  tab.click("How it works")
+  expect tab.texts(css(".shortcuts dt, .shortcuts dd")).join(" ").contains(" Skip S ")
+  if each(false, true) { tab.click(css("dialog h3", text: "The arrow")) }
+  for _ in 0..3 {
+    tab.press("s")
+    tab.press("tab")
+  }
+
+  wait(1s)
+  tab.click("Back to the cats")
+  expect_to_stop_at(tab, "12:30")
+}
+
+// Mochi turns 2.2° in the longest step, and her nap is 900 ticks long.
+test "an unwatched arrow never jumps in a skip, which is quick even at the slowest speed" {
+  set_time_limit(120s)
+  frames_a_second = each(2, 60)
+  tab = open_quietly()
+  tab.set_frame_rate(frames_a_second)
+  tab.click("½×")
+  tab.click("Start the day")
+  tab.press("s")
+
+  // A test's press is followed by three frames before the page can be read.
+  var before = arrow_degrees(tab, "Mochi")
+  expect before <= 3.0 * 2.201
+  expect becomes_true(1s * 85 / frames_a_second, () => {
+    now = arrow_degrees(tab, "Mochi")
+    expect 0.0 <= now - before <= 2.201
+    before = now
+    tab.is_visible("Resume")
+  })
+
+  expect before == 180.0
+}
+
+test "a press during a skip spends no peek, and one at its stop does" {
+  tab = paused_at(1, "12:30")
+  tab.press("s")
+  wait(500ms)
+  if each(true, false) { tab.press("space") } else { tab.click(css(".stage")) }
+  tab.press("s")
+  expect_to_stop_at(tab, "15:00")
+  expect peeks_left(tab) == 14.0
+  tab.press("space")
+  expect peeks_left(tab) == 13.0
+}
+
+type Interruption = pause | hide | help | start_over
+
+test "a skip that's interrupted is over, and the day then runs on past its stop" {
+  set_time_limit(120s)
+  tab = paused_at(1, "14:00")
+  tab.press("s")
+  wait(500ms)
+  match each(Interruption.all) {
+    :pause => tab.press("p")
+    :hide => {
+      tab.hide()
+      tab.show()
+    }
+    :help => {
+      tab.click("How it works")
+      tab.press("escape")
+    }
+    :start_over => tab.press("r")
+  }
+
+  stopped = clock(tab)
+  wait(2s)
+  expect clock(tab) == stopped and stopped < "15:00"
+  tab.press_in(if stopped == "12:00" { "Start the day" } else { "Resume" }, "enter")
+  wait(5s)
+  expect clock(tab) > "15:00" and tab.is_visible("Pause")
+}
