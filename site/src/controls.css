@@ -40,13 +40,22 @@
 .pips .spent { background: var(--line); transform: scaleY(0.3) rotate(45deg) }
 
 .pace { display: flex; justify-content: end; align-items: center; gap: 8px }
+.skip { touch-action: manipulation }
 .pause { width: 106px }
 .watch { width: 146px }
 .big:not(.primary) { font-size: 1rem }
 
+@media (max-width: 1100px) {
+  .pace { gap: 4px }
+  .pace button { gap: 4px; padding-inline: 6px; font-size: 0.85rem }
+  .pause { width: 88px }
+  .watch { width: 124px }
+}
+
 @media (max-width: 960px) {
   .controls { grid-template-columns: minmax(0, 1fr) auto; gap: 8px }
   .big { grid-area: 2 / 1 / 3 / 3; width: 100%; height: 48px }
+  .pips { column-gap: 8px }
 }
 
 @media (max-width: 700px) {
@@ -59,11 +68,6 @@
   .pips { grid-area: 2 / 1 / 3 / 3; gap: 2px 2.25vw; margin: 0 2px 2px }
   .pips span { width: 9px; height: 9px }
   .pips span:not(.spent) { background: radial-gradient(circle, var(--night) 1.5px, var(--ink) 2px) }
-
-  .pace { gap: 4px }
-  .pace button { padding-inline: 8px; font-size: 0.85rem }
-  .pause { width: 88px }
-  .watch { width: 132px }
 }
 
 /* The small buttons need the whole of their row here, so the count goes beside the big one. */
@@ -73,5 +77,5 @@
   .segmented { margin-right: auto }
   .allowance p { grid-area: 3 / 1 }
   .big { grid-area: 3 / 2 }
-  .big:not(.primary) { line-height: 1.15; white-space: normal }
+  .big:not(.primary) { padding-inline: 8px; font-size: 0.85rem }
 }

@@ -5,6 +5,8 @@ import ./game { Speed }
 // Some screen readers act out a press just before their click, and the two are one peek.
 const echo_ms = 100.0
 
+const double_tap_ms = 400.0
+
 pub view Controls() {
   <div class="controls">
     <Allowance left={game.day.peeks_left()} total={game.day.level.allowance}/>
@@ -60,6 +62,23 @@ view PeekButton() {
   }
 }
 
+// A short skip is over before the second half of a double click. The browser counts a mouse's
+// clicks, but not always a finger's, so those are timed.
+view SkipButton() {
+  var skipped_at: F64? = none
+
+  fn click(event: PointerEvent) {
+    is_too_soon = @skipped_at is some(time) and event.time_stamp - time < double_tap_ms
+    if event.click_count > 1 or is_too_soon { return }
+    @skipped_at = event.time_stamp
+    game.skip()
+  }
+
+  <button class="skip" disabled={not game.is_under_way} on.click={click(event)}>
+    <Icon name={icons.skip_forward}/>"Skip"
+  </button>
+}
+
 view Pace() {
   <div class="pace">
     <div class="segmented" role="group" aria-label="Speed">
@@ -69,6 +88,7 @@ view Pace() {
         </button>
       }
     </div>
+    <SkipButton/>
     if game.phase == :ready {
       <button class="watch" on.click={game.start(:erwin)}>
         <Icon name={icons.glasses}/>"Show me how"

@@ -210,19 +210,20 @@ test "on a phone, the eyes for the largest allowance are in one row, with gaps b
   }
 }
 
-// Each height is what the controls took up at that width before they had a Skip button.
-fn expect_controls_to_fit(tab: BrowserTab) {
-  for (width, height) in [
-    (320, 115.0),
-    (360, 115.0),
-    (440, 115.0),
-    (441, 115.0),
-    (740, 109.1),
-    (961, 70.0),
+// The heights are what the controls took up at each width before they had a Skip button. Buttons
+// are larger on a touch screen.
+fn expect_controls_to_fit(tab: BrowserTab, is_touch: Bool) {
+  for (width, for_mouse, for_touch) in [
+    (320, 115.0, 127.0),
+    (360, 115.0, 127.0),
+    (440, 115.0, 127.0),
+    (441, 115.0, 127.0),
+    (740, 109.0, 116.0),
+    (961, 70.0, 70.0),
   ] {
     tab.resize(width, 700)
     controls = tab.bounding_box(css(".controls"))
-    expect controls.height <= height
+    expect controls.height.round() <= if is_touch { for_touch } else { for_mouse }
     expect not tab.overflows_horizontally(css("html, .allowance p, .controls button"))
     parts = tab.bounding_boxes(css(".allowance p, .pips, .controls button"))
     for index, part in parts {
@@ -234,14 +235,15 @@ fn expect_controls_to_fit(tab: BrowserTab) {
 
 test "the count and every control are whole and apart, and are no taller than they were" {
   set_time_limit(120s)
-  tab = start_box(6)
+  is_touch = each(false, true)
+  tab = start_box(6, is_touch: is_touch)
   wait_for_time(tab, "10:40")
   tab.press("p")
-  expect tab.is_visible("14 peeks left") and tab.is_visible("Resume")
-  expect_controls_to_fit(tab)
+  expect ["14 peeks left", "Skip", "Resume"].all(words => tab.is_visible(words))
+  expect_controls_to_fit(tab, is_touch)
   tab.press("r")
-  expect_controls_to_fit(tab)
+  expect_controls_to_fit(tab, is_touch)
   tab.click("Show me how")
   expect tab.is_visible("Erwin is watching. My turn!")
-  expect_controls_to_fit(tab)
+  expect_controls_to_fit(tab, is_touch)
 }

@@ -26,11 +26,6 @@ pub view Help(on.close) {
           "Each nap or meal pays up to 100 points: the cat's average chance of being asleep for the "
           "nap, or awake for the meal. You don't have to peek to collect them."
         </p>
-        <h3>"Skipping"</h3>
-        <p>
-          "Skip hurries to the next start or end of a nap or meal, and pauses there. With none of "
-          "those left, or no peeks, it finishes the day. It scores the same as waiting."
-        </p>
         <shortcuts.Sheet commands={keys.commands}/>
       </div>
       <div>
@@ -54,6 +49,11 @@ pub view Help(on.close) {
           "After a day, go back to any stretch that had a peek left. “Try again from here” gives you "
           "the day just as it was, paused, and new peeks throw fresh dice. “Watch Erwin from here” has "
           "him play on. Either is a practice day, which wins no stars."
+        </p>
+        <h3>"Skipping"</h3>
+        <p>
+          "Skip hurries to the next start or end of a nap or meal, and pauses there. With none of "
+          "those left, or no peeks, it finishes the day. It scores the same as waiting."
         </p>
       </div>
     </div>

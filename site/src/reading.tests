@@ -33,8 +33,9 @@ pub fn start_day() -> BrowserTab {
 }
 
 // Sound needs Chromium, where a test is much slower. Those in app.tests leave it on.
-pub fn open_quietly() -> BrowserTab {
+pub fn open_quietly(is_touch: Bool = false) -> BrowserTab {
   tab = open_blank_tab()
+  if is_touch { tab.add_touch_screen() }
   tab.store(:local, "watched-cat-muted", "true")
   tab.visit("/")
   tab
@@ -50,8 +51,8 @@ pub fn wait_for_report(tab: BrowserTab) {
 }
 
 // Starts a box at the top speed, at which a frame is two minutes of the day.
-pub fn start_box(number: Int) -> BrowserTab {
-  tab = open_quietly()
+pub fn start_box(number: Int, is_touch: Bool = false) -> BrowserTab {
+  tab = open_quietly(is_touch: is_touch)
   tab.set_frame_rate(20)
   tab.click(css("[role=tab]:nth-child({number})"))
   tab.click("2×")

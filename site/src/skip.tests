@@ -29,7 +29,7 @@ fn expect_to_stop_at(tab: BrowserTab, time: Str) {
 
 test "a paused day skips to the end of the nap, and spends no peek" {
   tab = paused_at(1, "14:58")
-  tab.press("s")
+  if each(true, false) { tab.click("Skip") } else { tab.press("s") }
   expect_to_stop_at(tab, "15:00")
   expect (awake_percent(tab, "Mochi"), peeks_left(tab), score(tab)) == (100.0, 14.0, 50.0)
 }
@@ -47,17 +47,53 @@ test "a running day skips to any cat's stop, and resumes at the speed that it ha
   expect arrow_degrees(tab, "Mochi").is_near(before + 40.0, 2.1)
 }
 
-test "from one stop, a skip goes to the next, and no further for a key that's held" {
+type Press = click | double_click | held(key: Text)
+
+test "from one stop, a skip goes to the next, and no further for a double click or a held key" {
+  set_time_limit(120s)
   tab = paused_at(3, "10:00")
-  tab.key_down("s")
-  for _ in 0..60 {
-    wait(100ms)
-    tab.key_repeat("s")
+  match each(Press.click, Press.double_click, Press.held("s"), Press.held("enter")) {
+    :click => tab.click("Skip")
+    :double_click => tab.double_click("Skip")
+    :held(key) => {
+      tab.focus("Skip")
+      tab.key_down(key)
+      for _ in 0..60 {
+        wait(100ms)
+        tab.key_repeat(key)
+      }
+
+      tab.key_up(key)
+    }
   }
 
-  tab.key_up("s")
   expect_to_stop_at(tab, "13:00")
   expect (awake_percent(tab, "Fizz"), peeks_left(tab), score(tab)) == (75.0, 4.0, 91.0)
+}
+
+test "a double click or tap skips once, even if that's over at once, and a later one skips again" {
+  set_time_limit(120s)
+  tab = paused_at(1, "14:58")
+  if each(true, false) {
+    tab.double_click("Skip")
+  } else {
+    tab.tap("Skip")
+    wait(300ms)
+    tab.tap("Skip")
+  }
+
+  expect_to_stop_at(tab, "15:00")
+  tab.click("Skip")
+  expect_to_stop_at(tab, "17:30")
+}
+
+test "a double click that skips to the close leaves the report there" {
+  set_time_limit(120s)
+  tab = paused_at(1, "18:58")
+  tab.resize(each(320, 1280), 700)
+  tab.double_click("Skip")
+  wait(1s)
+  expect tab.texts(css(".report dd")) == ["52", "0", "52"] and tab.is_visible("Play again")
 }
 
 test "with no peeks left, a skip ends the day" {
@@ -139,6 +175,7 @@ test "S changes nothing before the day or on its report" {
   wait(12s)
   before = tab.screen()
   expect tab.is_visible("Start the day") or tab.is_visible("Play again")
+  expect not tab.is_visible("Skip") or tab.is_disabled("Skip")
   tab.press("s")
   wait(1s)
   expect tab.screen() == before
