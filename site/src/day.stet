@@ -45,6 +45,19 @@ pub fn Day.can_peek(self) -> Bool { @peeks_left() > 0 and not @is_over() }
 
 // When a skip from now would end. Without a peek, there's nothing to stop for.
 pub fn Day.end_of_skip(self) -> Tick {
+  claim @now <= result <= @level.closes
+  claim result == @level.closes or (@peeks_left() > 0 and result > @now and @level.is_stop(result))
+  claim if @peeks_left() > 0 {
+    every tick in @now + 1..result { not @level.is_stop(tick) }
+  }
+
+  // Someone who could still peek misses no part of a nap or meal that hadn't begun.
+  claim if @peeks_left() > 0 {
+    every cat in @level.cats {
+      every due in cat.schedule { due.from <= @now or result <= due.from }
+    }
+  }
+
   if @peeks_left() == 0 { @level.closes } else { @level.next_stop(@now) }
 }
 

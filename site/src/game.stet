@@ -4,7 +4,7 @@ import ./clock { Tick }
 import ./day { Day }
 import ./dice
 import ./progress
-import ./round { Round }
+import ./round { Round, waited }
 import ./sound
 
 // A hidden or busy tab misses frames. The day waits for it, since catching up would be a jump.
@@ -32,7 +32,7 @@ pub var speed = Speed.normal
 pub var watcher = Watcher.player
 var chosen_phase = Phase.ready
 
-// This is only set while Erwin is the watcher.
+// This only counts while Erwin is the watcher.
 var erwins_next_peek: Tick? = none
 
 pub live day = @round.day
@@ -114,7 +114,13 @@ pub fn toggle_pause() {
 }
 
 pub fn skip() {
-  claim identical(@round, old @round)
+  claim identical(@round, old @round) and @speed == old @speed
+  claim @chosen_phase
+    == if old @phase is :running | :paused {
+      Phase.skipping(@round.day.end_of_skip())
+    } else {
+      old @chosen_phase
+    }
 
   if @phase is :running | :paused { @chosen_phase = :skipping(@day.end_of_skip()) }
 }
@@ -150,9 +156,7 @@ fn open_the_flaps() -> Bool {
   @round.peek(rolls)
 }
 
-fn plan_erwins_peek() {
-  @erwins_next_peek = if @watcher == :erwin { @round.erwins_next_peek() } else { none }
-}
+fn plan_erwins_peek() { @erwins_next_peek = @round.erwins_next_peek() }
 
 // The day stops for a frame at Erwin's mark, so that his chances are displayed before he peeks.
 fn play_frame(ticks: Size) {
@@ -163,7 +167,8 @@ fn play_frame(ticks: Size) {
   // A frame moves the day on or peeks, but never both, and never twice.
   claim Round.advance.calls.size + Round.peek.calls.size <= 1
 
-  match @erwins_next_peek {
+  planned = if @watcher == :erwin { @erwins_next_peek } else { none }
+  match planned {
     some(mark) if mark == @day.now => {
       peek_aloud()
       plan_erwins_peek()
@@ -174,6 +179,18 @@ fn play_frame(ticks: Size) {
 }
 
 fn skip_frame(until: Tick) {
+  // Whoever is watching, it never carries the day past the end of the skip.
+  claim before Round.advance(played, ticks) { played.day.now + ticks <= until }
+
+  // In the player's day, it's no more than a short wait, which spends nothing. It pauses just when
+  // it gets there.
+  claim if old @watcher == :player {
+    identical(@round, waited(old @round, min(11, until - (old @round).day.now)))
+      and @round.day.peeks == (old @round).day.peeks
+      and @speed == old @speed
+      and @chosen_phase == if @round.day.now == until { Phase.paused } else { old @chosen_phase }
+  }
+
   play_frame(min(longest_step, until - @day.now))
   if @day.now == until { @chosen_phase = :paused }
 }
@@ -188,9 +205,10 @@ task keep_time {
     now = await Window.next_frame()
     ticks_owed += min(now - last_frame, longest_frame_ms) / 1000.0 * @speed.ticks_per_second
     last_frame = now
+    ticks = ticks_owed.to_int() else panic("a frame's length is a number")
     match @phase {
       :skipping(until) => skip_frame(until)
-      else => play_frame(ticks_owed.to_int() else panic("a frame's length is a number"))
+      else => play_frame(ticks)
     }
 
     ticks_owed -= ticks_owed.floor()

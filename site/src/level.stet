@@ -50,9 +50,18 @@ pub fn Level.most_points(self) -> Int {
   points_per_appointment * @cats.sum(cat => cat.schedule.size)
 }
 
-// A stop is a moment when any cat's nap or meal begins or ends. The close stands in for one if
-// there's none left before it.
+// A stop is a moment when any cat's nap or meal begins or ends.
+pub spec fn Level.is_stop(self, tick: Int) -> Bool {
+  any cat in @cats {
+    any due in cat.schedule { tick == due.from or tick == due.to }
+  }
+}
+
+// The first stop that's later than `now`, or the close if there's none before that.
 pub fn Level.next_stop(self, now: Tick) -> Tick {
+  claim result == @closes or (now < result < @closes and @is_stop(result))
+  claim every tick in now + 1..result { not @is_stop(tick) }
+
   var next = @closes
   for cat in @cats {
     for due in cat.schedule {

@@ -109,6 +109,19 @@ pub fn Round.advance(edit self, ticks: Size) {
   @day.advance(ticks)
 }
 
+// However the time is cut into frames, it comes to the very same round. That's all that the score,
+// the luck, the review and the stars go by, so they're the same for a skip as for a wait.
+pub proof fn pace_makes_no_difference(round: Round, first: Size, second: Size, both: Size) {
+  require both == first + second
+  claim identical(waited(waited(round, first), second), waited(round, both))
+}
+
+pub spec fn waited(round: Round, ticks: Size) -> Round {
+  var changed = round
+  changed.advance(ticks)
+  changed
+}
+
 pub fn Round.peek(edit self, rolls: [Roll]) -> Bool {
   require rolls.size == @day.level.cats.size
   claim result == (old @day.peeks.size < @day.level.allowance and @day.now < @day.level.closes)
