@@ -139,13 +139,15 @@ test "Erwin's chances are on the screen for a frame before he peeks at them" {
   set_time_limit(120s)
   tab = watch_erwin()
   tab.set_frame_rate(30)
-  tab.click("2×")
+  is_skipping = each(false, true)
+  tab.click(if is_skipping { "Skip" } else { "2×" })
   var frames = List<Frame>()
   expect becomes_true(20s, () => {
     frames.push(frame_of(tab))
-    peeks_left(tab) == 10.0
+    if is_skipping { tab.is_visible("Resume") } else { peeks_left(tab) == 10.0 }
   })
 
+  expect peeks_left(tab) < frames[0].peeks_left
   for index in 1..frames.size {
     (earlier, later) = (frames[index - 1], frames[index])
     if later.peeks_left != earlier.peeks_left { expect_one_peek_as_shown(earlier, later) }
