@@ -72,7 +72,7 @@
 
 /* The small buttons need the whole of their row here, so the count goes beside the big one. */
 @media (max-width: 440px) {
-  .controls { grid-template-columns: 6.5em minmax(0, 1fr) }
+  .controls { grid-template-columns: 5.6rem minmax(0, 1fr) }
   .pace { grid-area: 1 / 1 / 2 / 3 }
   .segmented { margin-right: auto }
   .allowance p { grid-area: 3 / 1 }
