@@ -78,3 +78,16 @@ pub fn play_one_peek(tab: BrowserTab, finds_awake: Bool) {
 pub fn review_lines(tab: BrowserTab) -> List<Text> {
   tab.texts(css(".stretches tbody tr")).map(line => line.cut_text(" Try again").0)
 }
+
+// Presses a point of the window, whatever is there. Two of these are never a double click.
+pub fn press_at(tab: BrowserTab, x: F64, y: F64, is_finger: Bool = false) {
+  page = tab.bounding_box(css("html"))
+  if is_finger {
+    tab.finger_down(css("html"), x - page.x, y - page.y)
+    tab.finger_up()
+  } else {
+    tab.point_at(css("html"), x - page.x, y - page.y)
+    tab.pointer_down()
+    tab.pointer_up()
+  }
+}
