@@ -81,12 +81,13 @@ pub fn review_lines(tab: BrowserTab) -> List<Text> {
 
 // Presses a point of the window, whatever is there. Two of these are never a double click.
 pub fn press_at(tab: BrowserTab, x: F64, y: F64, is_finger: Bool = false) {
-  page = tab.bounding_box(css("html"))
+  layer = css(if tab.count(css("dialog")) > 0 { "dialog" } else { "html" })
+  corner = tab.bounding_box(layer)
   if is_finger {
-    tab.finger_down(css("html"), x - page.x, y - page.y)
+    tab.finger_down(layer, x - corner.x, y - corner.y)
     tab.finger_up()
   } else {
-    tab.point_at(css("html"), x - page.x, y - page.y)
+    tab.point_at(layer, x - corner.x, y - corner.y)
     tab.pointer_down()
     tab.pointer_up()
   }

@@ -55,3 +55,59 @@ test "quick presses on Peek, on the cats, or on Pause and Resume, each count" {
   press_twice(tab, target, 0.5, each(false, true))
   expect peeks_left(tab) == left and tab.is_visible("Pause")
 }
+
+// Each screen, and where its controls are. Those in the header are the same on all of them.
+table Screen | controls: Str {
+  ready      | "button, #stage"
+  my_day     | ".controls button"
+  erwins_day | ".controls button"
+  help       | "dialog button"
+  report     | ".report button, .stretches button"
+}
+
+fn open_screen(screen: Screen, width: Int, height: Int) -> BrowserTab {
+  tab = open_quietly()
+  tab.set_frame_rate(20)
+  tab.press_in("2×", "enter")
+  if screen != :ready {
+    tab.press_in(if screen == :erwins_day { "Show me how" } else { "Start the day" }, "enter")
+  }
+
+  if screen == :help { tab.press_in("How it works", "enter") }
+  if screen == :report { wait_for_report(tab) }
+  tab.resize(width, height)
+  wait(1s)
+  tab
+}
+
+// Where the game has got to. Erwin spends peeks by himself, so his aren't counted.
+fn what_shows(tab: BrowserTab) -> List<Text> {
+  tab.texts(css("h2, .practice, .controls button, .segmented [aria-pressed=true]"))
+    + tab.texts(css(".controls:has(.primary) .allowance"))
+}
+
+// It finds the controls for itself, so it covers any that are added. The second press is a little
+// off, as a real one would be.
+test "on every screen, a second press does nothing unless its control has stayed to take it" {
+  set_time_limit(240s)
+  (screen, (width, height)) = (each(Screen.all), each((390, 800), (1280, 800)))
+  var index = 0
+  loop {
+    tab = open_screen(screen, width, height)
+    if screen == :help { tab.hover("Back to the cats") }
+    (labels, boxes) = (tab.texts(css(screen.controls)), tab.bounding_boxes(css(screen.controls)))
+    box = boxes[index]
+    scrolled = max(box.y + box.height - F64(height), 0.0)
+    if scrolled > 0.0 { tab.scroll_by(css("html"), 0.0, scrolled) }
+    (x, y) = (box.x + 0.8 * box.width, box.y + box.height / 2.0 - scrolled)
+    press_at(tab, x, y)
+    after_one = what_shows(tab)
+    wait(300ms)
+    press_at(tab, x - 3.0, y + 3.0)
+    is_meant_twice = labels[index] is "Peek" | "Pause"
+    expect (what_shows(tab) != after_one) == is_meant_twice
+    tab.close()
+    index += 1
+    if index == boxes.size { break }
+  }
+}
