@@ -11,6 +11,7 @@ import ./notebook { Notebook }
 import ./progress
 import ./report { Report }
 import ./round
+import ./second_presses
 import ./shelf { Shelf }
 import ./sound
 import ./stage { Stage }
@@ -47,7 +48,7 @@ view Page() {
     game.settle()
   }
 
-  <main class="dark" on.keydown={keys.press(event)}>
+  <main class="dark" on.mount={second_presses.guard()} on.keydown={keys.press(event)}>
     <header>
       <h1>"A Watched Cat"</h1>
       <Shelf/>

@@ -7,7 +7,7 @@ with test_tabs
 
 fn one_second_in() -> BrowserTab {
   tab = open_quietly()
-  tab.click("Start the day")
+  tab.press_in("Start the day", "enter")
   wait(1s)
   tab
 }

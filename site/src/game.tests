@@ -76,8 +76,8 @@ test "each cat has a die of its own, which falls as its displayed chance says" {
   set_time_limit(180s)
   tab = open_quietly()
   tab.set_frame_rate(20)
-  tab.click(css("[role=tab]:nth-child(4)"))
-  tab.click("2×")
+  tab.press_in(css("[role=tab]:nth-child(4)"), "enter")
+  tab.press_in("2×", "enter")
   var answers = List<(Bool, Bool)>()
   for _ in 0..120 {
     tab.press_in("Start the day", "space")

@@ -28,11 +28,12 @@ pub fn peeks_left(tab: BrowserTab) -> F64 { number_in(tab.texts(css(".allowance 
 pub fn start_day() -> BrowserTab {
   tab = open_quietly()
   tab.set_frame_rate(20)
-  tab.click("Start the day")
+  tab.press_in("Start the day", "enter")
   tab
 }
 
-// Sound needs Chromium, where a test is much slower. Those in app.tests leave it on.
+// Sound needs Chromium, where a test is much slower. Those in app.tests leave it on. A click needs
+// it too, so these helpers use the keyboard.
 pub fn open_quietly(is_touch: Bool = false) -> BrowserTab {
   tab = open_blank_tab()
   if is_touch { tab.add_touch_screen() }
@@ -54,8 +55,8 @@ pub fn wait_for_report(tab: BrowserTab) {
 pub fn start_box(number: Int, is_touch: Bool = false) -> BrowserTab {
   tab = open_quietly(is_touch: is_touch)
   tab.set_frame_rate(20)
-  tab.click(css("[role=tab]:nth-child({number})"))
-  tab.click("2×")
+  tab.press_in(css("[role=tab]:nth-child({number})"), "enter")
+  tab.press_in("2×", "enter")
   tab.press_in("Start the day", "enter")
   tab
 }

@@ -56,6 +56,42 @@ test "quick presses on Peek, on the cats, or on Pause and Resume, each count" {
   expect peeks_left(tab) == left and tab.is_visible("Pause")
 }
 
+test "a second press is dropped if it begins within 0.4 seconds, however long it's held" {
+  (gap, is_dropped) = each((380ms, true), (420ms, false))
+  tab = start_day()
+  wait(1s)
+  tab.hover("Start over")
+  for (before, held) in [(0ms, 0ms), (gap, 1s)] {
+    wait(before)
+    tab.pointer_down()
+    wait(held)
+    tab.pointer_up()
+  }
+
+  expect tab.is_visible("Start the day") == is_dropped
+}
+
+test "a quick press counts if it's somewhere else, or on a neighbor that was already there" {
+  tab = open_quietly()
+  tab.click("Start the day")
+  tab.click("Pause")
+  border = tab.bounding_box("2×")
+  for offset in [-8.0, 8.0] { press_at(tab, border.x + offset, border.y + 10.0) }
+  expect tab.is_visible("Resume") and tab.attribute("2×", "aria-pressed") == "true"
+}
+
+test "two presses outside the help close it, and don't reach the button behind" {
+  tab = start_day()
+  button = tab.bounding_box("Start over")
+  tab.press_in("How it works", "enter")
+  for pause in [1s, 150ms] {
+    wait(pause)
+    press_at(tab, button.x + 10.0, button.y + 10.0)
+  }
+
+  expect tab.count(css("dialog")) == 0 and tab.is_visible("Resume")
+}
+
 // Each screen, and where its controls are. Those in the header are the same on all of them.
 table Screen | controls: Str {
   ready      | "button, #stage"

@@ -61,7 +61,7 @@ test "the wave jumps at the tick of a peek, and not before it" {
 test "each appointment shows its points once it has begun" {
   tab = open_quietly()
   expect tab.count(css(".booking b")) == 0
-  tab.click("Start the day")
+  tab.press_in("Start the day", "enter")
   wait(10s)
   expect tab.texts(css(".booking b")) == ["50"]
   wait(12s)
