@@ -1,7 +1,7 @@
 import test_tabs { BrowserTab, becomes_true, css, wait }
 import ./reading {
   arrow_degrees, attribute_of, awake_percent, number_in, open_quietly, peeks_left, start_box,
-  wait_for_report, wait_for_time,
+  start_day, wait_for_report, wait_for_time,
 }
 
 with test_tabs
@@ -85,6 +85,21 @@ test "a double click or tap skips once, even if that's over at once, and a later
   expect_to_stop_at(tab, "15:00")
   tab.click("Skip")
   expect_to_stop_at(tab, "17:30")
+}
+
+test "S pressed twice skips once, and again a second later" {
+  tab = start_day()
+  wait_for_time(tab, "14:55")
+  tab.press("p")
+  tab.set_frame_rate(60)
+  tab.press("s")
+  wait(each(100ms, 300ms))
+  tab.press("s")
+  expect_to_stop_at(tab, "15:00")
+  expect (awake_percent(tab, "Mochi"), peeks_left(tab), score(tab)) == (100.0, 14.0, 50.0)
+  tab.press("s")
+  expect_to_stop_at(tab, "17:30")
+  expect awake_percent(tab, "Mochi") == 7.0
 }
 
 test "a double click that skips to the close leaves the report there" {
