@@ -102,6 +102,25 @@ test "S pressed twice skips once, and again a second later" {
   expect awake_percent(tab, "Mochi") == 7.0
 }
 
+// The first skip is over at once. Presses that are ignored don't put off the next that counts.
+test "however a key is hammered, it skips again just when 0.4 seconds have passed" {
+  (start, key) = (each("Start the day", "Show me how"), each("s", "enter"))
+  (repeats, gap) = each((1, 390ms), (3, 120ms), (1, 410ms), (2, 210ms))
+  tab = open_quietly()
+  tab.set_frame_rate(20)
+  tab.press_in("2×", "enter")
+  tab.press_in(start, "enter")
+  expect becomes_true(1m, () => clock(tab) >= "14:57")
+  if each(true, false) { tab.press("p") }
+  tab.press_in("Skip", key)
+  for _ in 0..repeats {
+    wait(gap)
+    tab.press(key)
+  }
+
+  expect_to_stop_at(tab, if gap * repeats < 400ms { "15:00" } else { "17:30" })
+}
+
 test "a double click that skips to the close leaves the report there" {
   set_time_limit(120s)
   tab = paused_at(1, "18:58")
