@@ -1,11 +1,10 @@
 // The big button, and the peeks that are left.
 import icons { Icon }
 import ./game { Speed }
+import ./second_presses { is_too_soon }
 
 // Some screen readers act out a press just before their click, and the two are one peek.
 const echo_ms = 100.0
-
-const double_tap_ms = 400.0
 
 pub view Controls() {
   <div class="controls">
@@ -68,8 +67,7 @@ view SkipButton() {
   var skipped_at: F64? = none
 
   fn click(event: PointerEvent) {
-    is_too_soon = @skipped_at is some(time) and event.time_stamp - time < double_tap_ms
-    if event.click_count > 1 or is_too_soon { return }
+    if event.click_count > 1 or is_too_soon(@skipped_at, event.time_stamp) { return }
     @skipped_at = event.time_stamp
     game.skip()
   }

@@ -40,6 +40,7 @@ pub live phase = if @day.is_over() { Phase.over } else { @chosen_phase }
 pub live review = @round.review()
 live is_moving = @phase is :running | :skipping(_)
 pub live is_under_way = @is_moving or @phase == :paused
+pub live can_skip = @phase is :running | :paused
 
 // A press during a skip was probably meant for its stop, so it isn't spent on the way.
 pub live can_peek =
@@ -122,7 +123,7 @@ pub fn skip() {
       old @chosen_phase
     }
 
-  if @phase is :running | :paused { @chosen_phase = :skipping(@day.end_of_skip()) }
+  if @can_skip { @chosen_phase = :skipping(@day.end_of_skip()) }
 }
 
 pub fn set_speed(chosen: Speed) {

@@ -1,6 +1,7 @@
 // The keyboard's shortcuts.
 import widgets/shortcuts { Command }
 import ./game
+import ./second_presses { is_too_soon }
 
 pub type Shortcut = peek | pause | skip | reset
 
@@ -12,6 +13,7 @@ pub const commands: List<Command<Shortcut>> = [
 ]
 
 var listener = shortcuts.Listener()
+var skipped_at: F64? = none
 
 // During the player's day, Space peeks wherever the focus is. At other times it's left to the
 // focused button.
@@ -29,7 +31,14 @@ pub fn press(event: KeyEvent) {
   match shortcut {
     :peek => game.peek()
     :pause => game.toggle_pause()
-    :skip => game.skip()
+    :skip => skip(event.time_stamp)
     :reset => game.reset()
   }
+}
+
+// A short skip is over before the second of two quick presses, which would then pass its stop.
+fn skip(now: F64) {
+  if not game.can_skip or is_too_soon(@skipped_at, now) { return }
+  @skipped_at = now
+  game.skip()
 }

@@ -19,6 +19,11 @@ var recent: List<Press> = []
 // Those that were recent when the latest press began, however long that's then held.
 var just_before: List<Press> = []
 
+// For a control that stays, but mustn't act twice. These are events' time stamps.
+pub fn is_too_soon(acted_at: F64?, now: F64) -> Bool {
+  acted_at is some(time) and now - time < F64(double_press_time.ms())
+}
+
 pub fn guard() {
   window.on_pointerdown(event => begin(event), capture: true)
   window.on_click(event => finish(event), capture: true)

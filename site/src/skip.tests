@@ -121,6 +121,12 @@ test "however a key is hammered, it skips again just when 0.4 seconds have passe
   expect_to_stop_at(tab, if gap * repeats < 400ms { "15:00" } else { "17:30" })
 }
 
+test "an S that didn't skip doesn't hold off the next" {
+  tab = open_quietly()
+  for key in ["s", "enter", "s"] { tab.press(key) }
+  expect_to_stop_at(tab, "15:00")
+}
+
 test "a double click that skips to the close leaves the report there" {
   set_time_limit(120s)
   tab = paused_at(1, "18:58")
