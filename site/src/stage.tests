@@ -1,5 +1,5 @@
-import test_tabs { css }
-import ./reading { start_box, wait_for_time }
+import test_tabs { BrowserTab, css, wait }
+import ./reading { peeks_left, start_box, wait_for_time }
 
 with test_tabs
 
@@ -21,4 +21,56 @@ test "on a phone, each of three cats' duties is whole, and keeps to its own colu
       expect not pills[..cat].any(other => other.overlaps(pill))
     }
   }
+}
+
+const peppers_dial = css("[aria-label=Pepper] .dial")
+
+// The last box on a phone that's too short for its waves. The day is running.
+fn last_box_at(time: Str) -> BrowserTab {
+  tab = start_box(6, is_touch: true)
+  tab.resize(390, 664)
+  wait_for_time(tab, time)
+  tab
+}
+
+fn scrolled(tab: BrowserTab) -> F64 { -tab.bounding_box(css("html")).y }
+
+// Whether the latest peek was at this time, and went by these chances of being awake.
+fn peeked_at(tab: BrowserTab, time: Str, chances: [Int]) -> Bool {
+  latest = tab.texts(css(".latest"))[0]
+  for index, cat in ["Mochi", "Pepper", "Fizz"] {
+    if not latest.contains("{cat} awake ({chances[index]}% chance)")
+        and not latest.contains("{cat} asleep ({100 - chances[index]}% chance)") {
+      return false
+    }
+  }
+
+  latest.starts_with("{time} ")
+}
+
+test "while paused, a slide from the cats scrolls and spends nothing, and then a tap peeks" {
+  set_time_limit(120s)
+  tab = last_box_at("9:30")
+  tab.press("p")
+  tab.finger_down(peppers_dial, 50.0, 60.0)
+  tab.finger_move(peppers_dial, 50.0, -90.0)
+  tab.finger_up()
+  expect scrolled(tab) > 100.0 and peeks_left(tab) == 14.0
+  expect tab.texts(css(".chance.awake")) == ["50% awake", "85% awake", "100% awake"]
+  wait(1s)
+  tab.finger_down(peppers_dial, 50.0, 60.0)
+  expect peeks_left(tab) == 14.0
+  tab.finger_up()
+  expect peeks_left(tab) == 13.0 and peeked_at(tab, "9:30", [50, 85, 100])
+}
+
+test "while the day runs, a finger peeks as it lands, even if the day is paused before it lifts" {
+  set_time_limit(120s)
+  tab = last_box_at("9:30")
+  tab.finger_down(peppers_dial, 50.0, 60.0)
+  expect peeks_left(tab) == 13.0 and peeked_at(tab, "9:30", [50, 85, 100])
+  wait(1s)
+  if each(false, true) { tab.press("p") }
+  tab.finger_up()
+  expect peeks_left(tab) == 13.0 and peeked_at(tab, "9:30", [50, 85, 100])
 }
