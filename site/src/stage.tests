@@ -74,3 +74,60 @@ test "while the day runs, a finger peeks as it lands, even if the day is paused 
   tab.finger_up()
   expect peeks_left(tab) == 13.0 and peeked_at(tab, "9:30", [50, 85, 100])
 }
+
+// What a finger can do on a paused day, and the peeks that it should spend.
+table Gesture      | peeks: Int {
+  tap              | 1
+  unsteady_tap     | 1
+  long_tap         | 1
+  two_finger_tap   | 2
+  slide_up         | 0
+  slide_down       | 0
+  slide_across     | 0
+  slide_and_return | 0
+  pinch            | 0
+  interrupted      | 0
+}
+
+// The first finger has landed at 30, 10 in `part`.
+fn finish(tab: BrowserTab, gesture: Gesture, part: Str) {
+  match gesture {
+    :tap => {}
+    :unsteady_tap => tab.finger_move(part, 34.0, 14.0)
+    :long_tap => wait(1s)
+    :two_finger_tap | :pinch => {
+      tab.finger_down(peppers_dial, 60.0, 80.0, finger: 2)
+      if gesture == :pinch { tab.finger_move(peppers_dial, 160.0, 180.0, finger: 2) }
+      tab.finger_up(finger: 2)
+    }
+    :slide_up => tab.finger_move(part, 30.0, -40.0)
+    :slide_down => tab.finger_move(part, 30.0, 60.0)
+    :slide_across => tab.finger_move(part, 80.0, 10.0)
+    :slide_and_return => {
+      tab.finger_move(part, 80.0, 10.0)
+      tab.finger_move(part, 30.0, 10.0)
+    }
+    :interrupted => {
+      tab.cancel_touch()
+      return
+    }
+  }
+
+  tab.finger_up()
+}
+
+test "however a day came to be paused, only a finger's tap spends a peek, and not until it lifts" {
+  set_time_limit(120s)
+  part = css(each(".station:first-child header", ".station:first-child .box", ".latest"))
+  tab = last_box_at("9:20")
+  tab.press(each("p", "s"))
+  wait(1s)
+  for gesture in Gesture.all {
+    before = peeks_left(tab)
+    tab.finger_down(part, 30.0, 10.0)
+    expect peeks_left(tab) == before
+    finish(tab, gesture, part)
+    wait(1s)
+    expect peeks_left(tab) == before - F64(gesture.peeks)
+  }
+}
