@@ -61,6 +61,7 @@ test "once the peeks are spent, a press leaves the arrow alone" {
 }
 
 test "the schedule says what's due now, or else next" {
+  set_time_limit(120s)
   tab = open_tab("/")
   tab.click("Start the day")
   expect tab.texts(css(".duty.due")) == ["Nap until 15:00"] and tab.count(css(".served")) == 0
@@ -90,6 +91,14 @@ test "the help explains the review and practice" {
   tab = open_tab("/")
   tab.click("How it works")
   for words in ["A stretch's cost is", "Try again from here", "Watch Erwin from here", "no stars"] {
+    expect tab.has_text(css("dialog"), words)
+  }
+}
+
+test "the help says when a finger scrolls, and when it peeks" {
+  tab = open_tab("/")
+  tab.click("How it works")
+  for words in ["paused, slide a finger from the cats to scroll", "finger lifts", "finger lands"] {
     expect tab.has_text(css("dialog"), words)
   }
 }

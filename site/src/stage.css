@@ -15,8 +15,9 @@
   -webkit-tap-highlight-color: transparent;
 }
 
-/* A finger on the stage is a peek, so it mustn't also begin a scroll or a zoom. */
+/* While the day runs, a finger on the stage is a peek, so it mustn't also begin a scroll or a zoom. */
 .pressable { cursor: pointer; touch-action: none }
+.paused { touch-action: manipulation }
 
 .practice {
   position: absolute;

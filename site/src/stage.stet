@@ -9,6 +9,7 @@ import ./level { Cat }
 import ./luck
 import ./round { Round }
 import ./scenery { DinnerBowl, Skylight }
+import ./stage_presses
 import ./wording
 
 // A press anywhere here does what the big button does, which is the one for the keyboard.
@@ -22,7 +23,11 @@ pub view Stage() {
     class="stage cats-{@cats.size}"
     role="presentation"
     class.pressable={game.can_peek}
-    on.pointerdown={if event.button == 0 { game.peek() }}
+    class.paused={game.phase == :paused}
+    on.mount={stage_presses.watch_scrolling()}
+    on.pointerdown={stage_presses.land(event)}
+    on.pointerup={stage_presses.lift(event)}
+    on.pointercancel={stage_presses.cancel(event)}
     on.click={if game.phase == :ready { game.start(:player) }}
   >
     if game.round.is_practice { <p class="practice">"Practice day · wins no stars"</p> }

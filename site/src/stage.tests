@@ -131,3 +131,30 @@ test "however a day came to be paused, only a finger's tap spends a peek, and no
     expect peeks_left(tab) == before - F64(gesture.peeks)
   }
 }
+
+test "while paused, the mouse on the cats and a finger on Peek still peek as they go down" {
+  set_time_limit(120s)
+  tab = last_box_at("8:30")
+  tab.press("p")
+  tab.hover(peppers_dial)
+  tab.pointer_down()
+  expect peeks_left(tab) == 13.0
+  tab.pointer_up()
+  tab.finger_down("Peek", 50.0, 20.0)
+  expect peeks_left(tab) == 12.0
+  tab.finger_up()
+  expect peeks_left(tab) == 12.0
+}
+
+// P resumes the day under the finger, and S has it land on the way to a stop.
+test "a finger spends nothing as it lifts unless the day has been paused since it landed" {
+  set_time_limit(120s)
+  (before, during) = each(("p", "p"), ("p", "s"), ("s", "shift"))
+  tab = last_box_at("8:30")
+  tab.press(before)
+  tab.finger_down(peppers_dial, 50.0, 60.0)
+  tab.press(during)
+  wait(2s)
+  tab.finger_up()
+  expect peeks_left(tab) == 14.0
+}
