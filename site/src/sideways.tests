@@ -1,5 +1,5 @@
 import test_tabs { BrowserTab, css, wait }
-import ./reading { open_quietly }
+import ./reading { open_quietly, wait_for_report, wait_for_time }
 
 with test_tabs
 
@@ -37,4 +37,56 @@ test "on a phone held sideways, a day starts with the arrows, chances and contro
   tab.tap(each("Start the day", "Show me how"))
   wait(100ms)
   expect_day_in_view(tab, width, height)
+}
+
+// These are phones, and then sizes on both sides of each change of layout.
+const screens = [
+  (667, 331), (844, 340), (667, 375), (740, 360), (932, 430), (1096, 411), (667, 520), (667, 521),
+  (701, 331), (844, 520), (844, 521), (961, 521), (667, 700),
+]
+
+test "on any screen that wide, a day starts in view, wherever the page had been scrolled to" {
+  set_time_limit(240s)
+  tab = open_box(each(1, 2, 4, 6, 7), 667, 331)
+  for (width, height) in screens {
+    tab.resize(width, height)
+    for (start, scroll) in [("Start the day", -1000.0), ("Show me how", 1000.0)] {
+      tab.press("r")
+      tab.scroll_by(css(".controls"), 0.0, scroll)
+      tab.press_in(start, "enter")
+      expect_day_in_view(tab, width, height)
+    }
+  }
+}
+
+test "a day that's started from its tab or its box is in view too" {
+  set_time_limit(120s)
+  tab = open_box(6, 667, 331)
+  if each(true, false) { tab.press("space") } else { tab.click(css(".station:first-child h3")) }
+  expect_day_in_view(tab, 667, 331)
+}
+
+// The peek is just before the close, so going back to it soon gives another report.
+test "on any screen that wide, every way from the report into a day leaves it in view" {
+  set_time_limit(240s)
+  (box, late) = each((1, "18:56"), (4, "18:56"), (6, "19:56"))
+  tab = open_box(box, 667, 331)
+  tab.press_in("2×", "enter")
+  tab.press_in("Start the day", "enter")
+  wait_for_time(tab, late)
+  tab.press("space")
+  for index, (width, height) in screens {
+    wait_for_report(tab)
+    tab.resize(width, height)
+    button = if index % 2 == 0 { "first-child" } else { "last-child" }
+    tab.press_in(css(".stretches tr:nth-child(2) button:{button}"), "enter")
+    expect_day_in_view(tab, width, height)
+    tab.press("s")
+    wait(500ms)
+  }
+
+  wait_for_report(tab)
+  tab.resize(844, 340)
+  tab.press_in(each("Watch Erwin", css(".costliest button")), "enter")
+  expect_day_in_view(tab, 844, 340)
 }
