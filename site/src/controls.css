@@ -79,3 +79,15 @@
   .big { grid-area: 3 / 2 }
   .big:not(.primary) { padding-inline: 8px; font-size: 0.85rem }
 }
+
+/* On a phone held sideways, one row leaves the height to the cats. */
+@media (min-width: 560px) and (max-width: 1100px) and (max-height: 520px) {
+  .controls { grid-template-columns: minmax(5.6rem, 1fr) minmax(0, 1.2fr) auto; gap: 10px }
+  .allowance { display: block }
+  .allowance p { font-size: 0.85rem }
+  .pips { gap: 2px 6px; margin: 0 2px }
+  .pips span { width: 9px; height: 9px }
+  .pips span:not(.spent) { background: radial-gradient(circle, var(--night) 1.5px, var(--ink) 2px) }
+  .big { grid-area: auto; width: 100%; height: 48px; padding-inline: 8px; font-size: 1rem }
+  .big:not(.primary) { font-size: 0.85rem; line-height: 1.15; white-space: normal }
+}

@@ -90,3 +90,12 @@ test "on any screen that wide, every way from the report into a day leaves it in
   tab.press_in(each("Watch Erwin", css(".costliest button")), "enter")
   expect_day_in_view(tab, 844, 340)
 }
+
+test "starting a day doesn't scroll an upright phone or a desktop" {
+  (width, height) = each((390, 664), (1280, 500))
+  tab = open_box(6, width, height)
+  tab.scroll_by(css(".controls"), 0.0, 1000.0)
+  before = tab.bounding_box(css(".stage"))
+  tab.click("Start the day")
+  expect before.y < 0.0 and tab.bounding_box(css(".stage")) == before
+}

@@ -122,3 +122,26 @@ h3 { font-size: 1.3rem }
   .stage.cats-3 header { width: 100% }
   .stage.cats-3 .box { max-width: 68px }
 }
+
+/* A day brings the stage into view on these screens, and that has to be above the controls. */
+@media (min-width: 560px) and (max-width: 1100px) {
+  .stage { scroll-margin: 4px 0 130px }
+}
+
+/* On a phone held sideways, the stage and the controls have to fit the screen together. */
+@media (min-width: 560px) and (max-width: 1100px) and (max-height: 520px) {
+  .stage { gap: 2.5vw; min-height: 0; padding: 6px 8px 32px; scroll-margin-bottom: 68px; --floor: 38px }
+
+  #stage .station {
+    grid-template: "name name" auto "box dial" auto / minmax(0, 2fr) minmax(0, 3fr);
+    flex-basis: 240px;
+  }
+
+  #stage header { flex-flow: row nowrap; gap: 6px }
+  #stage .box { align-self: end; width: 100%; max-width: none; padding: 0 }
+  #stage .dial { width: 100%; max-width: none; padding: 2px 0 6px }
+  h3 { font-size: 1.05rem }
+  .chance { font-size: 0.8rem }
+  .duty { min-width: 0; padding: 1px 6px; font-size: 0.7rem }
+  .latest { bottom: 2px; font-size: 0.7rem; line-height: 1.3; height: 2.6em; align-content: center }
+}
