@@ -15,7 +15,10 @@ import ./second_presses
 import ./shelf { Shelf }
 import ./sound
 import ./stage { Stage }
+import ./strays { RandomSeeds, Seeds }
 import ./timeline { Timeline }
+
+with Seeds = RandomSeeds {}
 
 // Every handler and task has to peek by this one route, which rolls the dice fairly.
 claim never uses Day.peek except [game.open_the_flaps]

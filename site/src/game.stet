@@ -6,6 +6,7 @@ import ./dice
 import ./progress
 import ./round { Round, waited }
 import ./sound
+import ./strays { Seeds }
 
 // A hidden or busy tab misses frames. The day waits for it, since catching up would be a jump.
 const longest_frame_ms = 50.0
@@ -52,7 +53,7 @@ pub live can_peek =
 
 pub fn open_box(index: Int) {
   @box_index = index
-  @round = Round(boxes.level_of(index, Random.below(1_000_000_000)))
+  @round = Round(boxes.level_of(index, Seeds.draw()))
   @chosen_phase = :ready
 }
 

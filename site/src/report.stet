@@ -110,10 +110,10 @@ view Ruler(card: Scorecard, benchmarks: Benchmarks, most: Int, shows_stars: Bool
       class.past-half={2 * benchmarks.idle > most}
       style.left="{along(benchmarks.idle)}%"
     >
-      "Never peeking: {benchmarks.idle}"
+      <span>"Never peeking: {benchmarks.idle}"</span>
     </p>
     <p class="benchmark erwin" style.right="{100.0 - along(benchmarks.erwin)}%">
-      "Erwin, the expert: {benchmarks.erwin}"
+      <span>"Erwin, the expert: {benchmarks.erwin}"</span>
     </p>
     <div class="track">
       <div class="earned-bar" style.width="{along(card.earned)}%"></div>

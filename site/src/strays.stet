@@ -6,6 +6,17 @@ import ./level { Activity, Appointment, Cat, Coat, Level, Rate }
 
 pub const title = "The strays"
 
+// Where each new box's seed comes from, so that a test can ask for particular strays.
+pub port Seeds {
+  draw() -> Int
+}
+
+pub data RandomSeeds {}
+
+pub RandomSeeds is Seeds {
+  fn draw(self) -> Int { Random.below(1_000_000_000) }
+}
+
 const opens = at(8)
 const names: List<Text> = ["Bohr", "Curie", "Dirac", "Emmy", "Fermi", "Lise", "Pauli", "Rabi", "Wu"]
 const rates: List<Rate> = [2, 3, 4, 5]

@@ -1,0 +1,82 @@
+import test_tabs { BoundingBox, BrowserTab, css, wait }
+import ./reading { number_in, start_box, wait_for_report, wait_for_time }
+import ./strays { Seeds }
+
+with test_tabs
+
+type FixedSeed { seed: Int }
+
+FixedSeed is Seeds {
+  fn draw(self) -> Int { @seed }
+}
+
+// Whether there's 4 px between them from side to side, or else one is above the other.
+fn are_clear(first: BoundingBox, second: BoundingBox) -> Bool {
+  not second.overlaps(BoundingBox {
+    x: first.x - 4.0,
+    y: first.y + 0.1,
+    width: first.width + 8.0,
+    height: first.height - 0.2,
+  })
+}
+
+// Where these points come on the ruler.
+fn along(tab: BrowserTab, points: F64) -> F64 {
+  track = tab.bounding_box(css(".track"))
+  most = number_in(tab.texts(css(".score dt"))[0].replace("Score, of ", ""))
+  track.x + track.width * points / most
+}
+
+test "on a phone, the star marks are apart, and Erwin's line misses the other benchmark"
+    with Seeds = FixedSeed { seed: 90 } {
+  set_time_limit(120s)
+  (box, marks, idle, erwin) =
+    each((3, "235 283 323", 179, 339), (6, "572 660 732", 470, 761), (7, "544 592 632", 488, 648))
+  tab = start_box(box)
+  wait_for_report(tab)
+  for width in [320, 360, 390] {
+    tab.resize(width, 700)
+    expect tab.texts(css(".star-mark span")).join(" ") == marks
+    expect tab.texts(css(".benchmark")) == ["Never peeking: {idle}", "Erwin, the expert: {erwin}"]
+    [first, second, third] = tab.bounding_boxes(css(".star-mark")) else panic("there are three")
+    expect are_clear(first, second) and are_clear(second, third)
+    label = tab.bounding_box(css(".idle span"))
+    expect label.x + label.width + 4.0 <= along(tab, F64(erwin))
+  }
+}
+
+// The first 13 peeks are sure, and it starts over until the last one has this luck.
+fn play_for_luck(tab: BrowserTab, time: Str, luck: Str) {
+  loop {
+    tab.press("p")
+    wait(500ms)
+    for _ in 0..13 { tab.press("space") }
+    tab.press("p")
+    wait_for_time(tab, time)
+    tab.press("space")
+    if tab.texts(css(".tally .luck dd")) == [luck] { break }
+    tab.press("r")
+    tab.press_in("Start the day", "enter")
+  }
+
+  wait_for_report(tab)
+}
+
+// The "=" is between the luck and the score, and is about half as wide as they are tall.
+fn expect_room_for_the_sum(tab: BrowserTab) {
+  [_, luck, score] = tab.bounding_boxes(css(".report dd")) else panic("there are three")
+  expect not tab.overflows_horizontally(css(".report dl, .report dd, .report dt"))
+  expect score.x - (luck.x + luck.width) >= luck.height / 2.0 + 8.0
+}
+
+test "a luck of three digits is clear of the equals sign" {
+  set_time_limit(240s)
+  (time, luck) = each(("9:28", "+122"), ("8:48", "−122"))
+  tab = start_box(6)
+  play_for_luck(tab, time, luck)
+  expect tab.texts(css(".report .luck dd")) == [luck]
+  for width in [320, 360, 390] {
+    tab.resize(width, 700)
+    expect_room_for_the_sum(tab)
+  }
+}
