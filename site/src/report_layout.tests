@@ -75,8 +75,53 @@ test "a luck of three digits is clear of the equals sign" {
   tab = start_box(6)
   play_for_luck(tab, time, luck)
   expect tab.texts(css(".report .luck dd")) == [luck]
-  for width in [320, 360, 390] {
+  for width in [320, 360, 390, 961, 1280] {
     tab.resize(width, 700)
-    expect_room_for_the_sum(tab)
+    expect_all_to_stand_clear(tab)
   }
+}
+
+const words_and_figures = css(
+  ".summary > :not(.row), .report :is(button, dt, dd), .benchmark span, .star-mark, .costliest p"
+)
+
+// Erwin's line comes down from the top of his label, and the other from the foot of its own.
+fn expect_all_to_stand_clear(tab: BrowserTab) {
+  (report, track) = (tab.bounding_box(css(".report")), tab.bounding_box(css(".track")))
+  [idle, erwin] = tab.bounding_boxes(css(".benchmark span")) else panic("there are two")
+  values = tab.texts(css(".benchmark")).map(text => number_in(text.cut_last(' ').1 else text))
+  var drawn: List<BoundingBox> = [track]
+  for (points, y) in [(values[0], idle.y + idle.height), (values[1], erwin.y)] {
+    drawn.push(BoundingBox { x: along(tab, points), y, width: 0.1, height: track.y - y })
+  }
+
+  for part in tab.bounding_boxes(words_and_figures) {
+    expect report.x <= part.x and part.x + part.width <= report.x + report.width
+    expect drawn.all(other => are_clear(part, other))
+    drawn.push(part)
+  }
+
+  expect not tab.overflows_horizontally(css("html"))
+  expect_room_for_the_sum(tab)
+}
+
+fn expect_a_clear_report(box: Int) {
+  tab = start_box(box)
+  wait_for_report(tab)
+  for width in [320, 340, 360, 390, 440, 667, 960, 961, 1280] {
+    tab.resize(width, 700)
+    expect_all_to_stand_clear(tab)
+  }
+}
+
+test "in every box and at every width, all that the report says stands clear" {
+  set_time_limit(120s)
+  expect_a_clear_report(each(1..=6))
+}
+
+// Of the first 400 seeds, these have the closest marks, and the lowest and highest benchmarks.
+test "it stands clear in the most crowded strays too"
+    with Seeds = FixedSeed { seed: each(90, 79, 338, 261, 94) } {
+  set_time_limit(120s)
+  expect_a_clear_report(7)
 }
