@@ -17,21 +17,14 @@
 .summary > :global(.stars) { font-size: 40px }
 h2 { font-size: 1.9rem; line-height: 1.15 }
 
-dl { display: grid; grid-template-columns: repeat(3, 1fr); text-align: center }
-dl > div { position: relative; display: flex; flex-direction: column-reverse }
-dd { font-size: 3.2rem; font-weight: 700; line-height: 1.1 }
+dl { display: grid; grid-template-columns: 1fr 1fr auto 1fr; column-gap: 8px; text-align: center }
+dl > div { display: flex; flex-direction: column-reverse; justify-content: start }
+dd, dl::after { font-size: 3.2rem; font-weight: 700; line-height: 1.1 }
 dt { color: inherit }
 .earned { color: var(--earned) }
 .luck { color: var(--luck) }
 
-.score dd::before {
-  content: "=";
-  position: absolute;
-  left: 0;
-  transform: translateX(-50%);
-  color: var(--faint-ink);
-  font-weight: 400;
-}
+dl::after { content: "="; grid-area: 1 / 3; color: var(--faint-ink); font-weight: 400 }
 
 .costliest {
   grid-column: 1 / -1;
@@ -49,11 +42,13 @@ dt { color: inherit }
 .named { border-color: var(--cost) }
 .named b { color: var(--cost); white-space: nowrap }
 
-.ruler { position: relative; margin-top: 20px; padding: 44px 0 38px; font-size: 0.8rem }
+.ruler { display: grid; grid-template-columns: minmax(0, 1fr); margin-top: 18px; font-size: 0.8rem }
 
 .track {
   position: relative;
+  grid-area: 3 / 1;
   height: 30px;
+  margin-top: 8px;
   border-radius: 6px;
   overflow: hidden;
   background: var(--night);
@@ -67,14 +62,32 @@ dt { color: inherit }
   background: repeating-linear-gradient(135deg, var(--luck) 0 4px, var(--night) 4px 7px);
 }
 
-.benchmark { position: absolute; z-index: 1; bottom: 38px; padding: 0 6px; white-space: nowrap }
-.idle { top: 22px; border-left: 1px solid }
-.past-half { border-left: 0; border-right: 1px solid; transform: translateX(-100%) }
-.erwin { top: 2px; border-right: 1px solid }
+/* Each benchmark has a row, and both keep to the left of Erwin's line, which runs down past them. */
+.benchmark { display: flex }
+.benchmark::before { content: ""; flex: 1 }
+.benchmark::after { content: ""; flex: 0 0 calc(100% - var(--erwin) + 8px) }
+.erwin { grid-area: 1 / 1 }
+.idle { grid-area: 2 / 1; color: var(--faint-ink) }
+.idle::before { max-width: calc(var(--idle) - 4.4em) }
+
+.idle-line, .erwin-line { z-index: 1; border-left: 1px solid }
+.idle-line { grid-area: 3 / 1; margin: 1px 0 0 var(--idle); color: var(--faint-ink) }
+.erwin-line { grid-area: 1 / 1 / 4; margin-left: var(--erwin) }
+
+/* A star stands under its notch if there's room, and otherwise just far enough from the middle one. */
+.star-marks {
+  --room: 2.6em;
+  --middle: clamp(1.5 * var(--room), var(--second), 100% - 1.5 * var(--room));
+  position: relative;
+  height: 3.1em;
+}
+
+.notch { position: absolute; top: 0; height: 4px; border-left: 1px solid var(--faint-ink) }
 
 .star-mark {
   position: absolute;
   bottom: 0;
+  left: var(--middle);
   display: grid;
   transform: translateX(-50%);
   color: var(--faint-ink);
@@ -82,6 +95,8 @@ dt { color: inherit }
   text-align: center;
 }
 
+.star-mark:first-of-type { left: clamp(var(--room) / 2, var(--own), var(--middle) - var(--room)) }
+.star-mark:last-of-type { left: clamp(var(--middle) + var(--room), var(--own), 100% - var(--room) / 2) }
 .reached { color: var(--earned) }
 
 @media (prefers-reduced-motion: no-preference) {
@@ -97,5 +112,6 @@ dt { color: inherit }
   .summary { justify-items: center; text-align: center }
   .row { justify-content: center }
   h2 { font-size: 1.5rem }
-  dd { font-size: 2.3rem }
+  dl { grid-template-columns: auto auto min-content auto }
+  dd, dl::after { font-size: min(2.3rem, 9vw) }
 }

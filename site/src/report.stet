@@ -104,17 +104,15 @@ view Ruler(card: Scorecard, benchmarks: Benchmarks, most: Int, shows_stars: Bool
 
   live luck_from = along(min(card.earned, card.score))
 
-  <div class="ruler">
-    <p
-      class="benchmark idle"
-      class.past-half={2 * benchmarks.idle > most}
-      style.left="{along(benchmarks.idle)}%"
-    >
-      <span>"Never peeking: {benchmarks.idle}"</span>
-    </p>
-    <p class="benchmark erwin" style.right="{100.0 - along(benchmarks.erwin)}%">
-      <span>"Erwin, the expert: {benchmarks.erwin}"</span>
-    </p>
+  <div
+    class="ruler"
+    style.--idle="{along(benchmarks.idle)}%"
+    style.--erwin="{along(benchmarks.erwin)}%"
+  >
+    <p class="benchmark idle"><span>"Never peeking: {benchmarks.idle}"</span></p>
+    <p class="benchmark erwin"><span>"Erwin, the expert: {benchmarks.erwin}"</span></p>
+    <div class="idle-line"></div>
+    <div class="erwin-line"></div>
     <div class="track">
       <div class="earned-bar" style.width="{along(card.earned)}%"></div>
       <div
@@ -125,11 +123,15 @@ view Ruler(card: Scorecard, benchmarks: Benchmarks, most: Int, shows_stars: Bool
       ></div>
     </div>
     if shows_stars {
-      for index, mark in benchmarks.star_marks() key index {
-        <p class="star-mark" class.reached={card.earned >= mark} style.left="{along(mark)}%">
-          "★" <span>{mark}</span>
-        </p>
-      }
+      marks = benchmarks.star_marks()
+      <div class="star-marks" style.--second="{along(marks[1])}%">
+        for index, mark in marks key index {
+          <div class="notch" style.left="{along(mark)}%"></div>
+          <p class="star-mark" class.reached={card.earned >= mark} style.--own="{along(mark)}%">
+            "★" <span>{mark}</span>
+          </p>
+        }
+      </div>
     }
   </div>
 }

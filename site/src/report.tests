@@ -212,8 +212,13 @@ test "on a phone, the last box's benchmark for never peeking is clear of Erwin's
   wait_for_report(tab)
   tab.resize(360, 700)
   expect tab.texts(css(".benchmark")) == ["Never peeking: 470", "Erwin, the expert: 761"]
-  (idle, erwin) = (tab.bounding_box(css(".idle")), tab.bounding_box(css(".erwin")))
+  (idle, erwin) = (tab.bounding_box(css(".idle span")), tab.bounding_box(css(".erwin-line")))
   track = tab.bounding_box(css(".track"))
-  expect (idle.x + idle.width).is_near(track.x + track.width * 470.0 / 900.0, 1.0)
-  expect idle.x >= track.x and idle.x + idle.width < erwin.x + erwin.width
+  for (line, points) in [
+    (".idle-line", 470.0), (".erwin-line", 761.0), (".notch:first-child", 572.0),
+  ] {
+    expect tab.bounding_box(css(line)).x.is_near(track.x + track.width * points / 900.0, 1.0)
+  }
+
+  expect idle.x >= track.x and idle.x + idle.width < erwin.x
 }
