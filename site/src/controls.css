@@ -91,3 +91,8 @@
   .big { grid-area: auto; width: 100%; height: 48px; padding-inline: 8px; font-size: 1rem }
   .big:not(.primary) { font-size: 0.85rem; line-height: 1.15; white-space: normal }
 }
+
+/* Forced colors would take away the backgrounds that the eyes are drawn with. */
+@media (forced-colors: active) {
+  .pips { forced-color-adjust: none; --ink: CanvasText; --night: Canvas; --line: GrayText }
+}

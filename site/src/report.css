@@ -115,3 +115,18 @@ dl::after { content: "="; grid-area: 1 / 3; color: var(--faint-ink); font-weight
   dl { grid-template-columns: auto auto min-content auto }
   dd, dl::after { font-size: min(2.3rem, 9vw) }
 }
+
+@media (forced-colors: active) {
+  .track {
+    forced-color-adjust: none;
+    outline: 1px solid CanvasText;
+    --earned: Highlight;
+    --luck: CanvasText;
+    --night: Canvas;
+  }
+
+  /* Only its color said that a star wasn't reached, so a hollow one takes its place. */
+  .star-mark:not(.reached) { visibility: hidden }
+  .star-mark:not(.reached)::before { content: "☆"; position: absolute; inset: 0; visibility: visible }
+  .star-mark span { visibility: visible }
+}

@@ -21,3 +21,7 @@
   .shelf { order: 1; width: 100%; gap: 0 }
   .shelf :global([role="tab"]) { flex: 1; min-width: 0; padding: 4px 0; font-size: 0.75rem }
 }
+
+@media (forced-colors: active) {
+  .shelf :global([role="tab"][aria-selected="true"]) { background: Highlight; color: HighlightText }
+}

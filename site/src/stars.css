@@ -10,3 +10,8 @@ svg {
 }
 
 .won { fill: var(--earned); stroke: var(--earned) }
+
+@media (forced-colors: active) {
+  svg { fill: none; stroke: currentColor }
+  .won { fill: currentColor; stroke: currentColor }
+}

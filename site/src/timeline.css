@@ -173,3 +173,11 @@ polyline {
   .booking p { font-size: 0.7rem }
   .legend, .rates { margin-top: 4px; font-size: 0.7rem }
 }
+
+/* Forced colors leave a stroke as it was, and take away backgrounds and shadows. */
+@media (forced-colors: active) {
+  polyline { stroke: CanvasText }
+  .forecast { opacity: 1 }
+  .tip { background: CanvasText }
+  .costly { outline: 2px solid }
+}
