@@ -2,6 +2,7 @@
 h2 { font-size: 1.6rem; outline: none }
 h3 { margin: 14px 0 4px; color: var(--awake); font-size: 1.1rem }
 p { line-height: 1.55 }
+p + p { margin-top: 6px }
 
 .parts {
   display: grid;

@@ -21,11 +21,9 @@ pub view Help(on.close) {
           "peeks tend to hold a cat still. That's the quantum Zeno effect, which was seen in "
           "beryllium ions in 1990."
         </p>
-        <h3>"On a touch screen"</h3>
         <p>
-          "While the day is paused, slide a finger from the cats to scroll, which spends nothing. A "
-          "tap peeks as your finger lifts. While the day runs, a peek can't wait to see whether your "
-          "finger will slide, so it comes as your finger lands."
+          "While paused, slide a finger from the cats to scroll, or tap to peek as your finger lifts. "
+          "While the day runs, a peek can't wait for a slide, so it comes as your finger lands."
         </p>
         <h3>"The score"</h3>
         <p>
