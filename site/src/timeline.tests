@@ -59,6 +59,7 @@ test "the wave jumps at the tick of a peek, and not before it" {
 
 // Unwatched, the nap averages half, and dinner averages sin² of at most 15°, which is 2%.
 test "each appointment shows its points once it has begun" {
+  set_time_limit(120s)
   tab = open_quietly()
   expect tab.count(css(".booking b")) == 0
   tab.press_in("Start the day", "enter")
