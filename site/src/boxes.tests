@@ -1,21 +1,12 @@
-import ./planner { Planner }
+import ./helpers/levels { expect_an_orderly_schedule, worth_of_peeking }
 
 test "each cat's appointments are in order, apart, and within the day" {
-  for level in all {
-    for cat in level.cats {
-      var free_from = level.opens
-      for appointment in cat.schedule {
-        expect free_from <= appointment.from and appointment.to <= level.closes
-        free_from = appointment.to
-      }
-    }
-  }
+  for level in all { expect_an_orderly_schedule(level) }
 }
 
 test "peeking well is worth at least a third of a box's points, or 291 of the last one's 900" {
   level = all[each(0..all.size)]
-  planner = Planner(level)
-  gain = planner.opening(level.allowance).worth - planner.opening(0).worth
+  gain = worth_of_peeking(level)
   if level.title == herding_cats.title {
     expect gain.is_near(291.0, 0.05)
   } else {

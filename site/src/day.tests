@@ -1,6 +1,6 @@
 import ./boxes
 import ./clock { at, ticks_per_hour, time_text }
-import ./samples { two_cats }
+import ./helpers/levels { two_cats }
 
 test "each cat turns at its own rate" {
   var day = Day(two_cats(3))

@@ -1,6 +1,6 @@
 import ./day { Day }
+import ./helpers/levels { two_cats }
 import ./review { Review }
-import ./samples { two_cats }
 
 expect outcome_of([:asleep, :awake, :awake]) == 6
 expect likelihoods([25, 100]) == [0.0, 0.0, 0.75, 0.25]

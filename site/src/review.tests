@@ -2,22 +2,9 @@ import random
 import ./arrow { Roll, State }
 import ./boxes
 import ./clock { at }
-import ./level { Level }
+import ./helpers/levels { two_cats }
+import ./helpers/rounds { finish, finish_as_erwin, played }
 import ./round { Round }
-import ./samples { two_cats }
-
-// A finished day, in which each peek finds every cat in the state that's given.
-fn played(level: Level, peeks: [(Tick, State)]) -> Round {
-  var round = Round(level)
-  for (tick, found) in peeks {
-    round.advance(tick - round.day.now)
-    expect round.peek(level.cats.map(_ => if found == :awake { 0 } else { 99 }))
-    expect round.day.peeks.last() is some(peek) and peek.sightings.all(seen => seen.found == found)
-  }
-
-  round.advance(level.closes)
-  round
-}
 
 fn review_of(round: Round) -> Review { round.review() else panic("the day is over") }
 
@@ -84,13 +71,7 @@ test "the costliest stretch is the earliest on a tie, and has to cost a point" {
 
 test "a day of Erwin's own costs nothing" (rolls: [Roll; 7]) {
   var round = Round(two_cats(6))
-  while round.erwins_next_peek() is some(tick) {
-    expect round.review() is none
-    round.advance(tick - round.day.now)
-    expect round.peek(rolls[round.day.peeks.size..][..2])
-  }
-
-  round.advance(at(14))
+  finish_as_erwin(edit round, (peek, cat) => rolls[peek + cat])
   expect verdicts(round).all(((cost, _)) => cost == 0) and named(round) is none
 }
 
@@ -117,7 +98,7 @@ test "in a small box, the costs account for the whole gap, give or take rounding
     _ = round.peek(rolls)
   }
 
-  round.advance(at(14))
+  finish(edit round)
   expect_only_rounding(round)
 }
 
@@ -131,7 +112,7 @@ test "they do in each real box too, whether the peeks come in a rush or are spre
       _ = round.peek(round.day.level.cats.map(_ => dice.below(100)))
     }
 
-    round.advance(round.day.level.closes)
+    finish(edit round)
     expect_only_rounding(round)
   }
 }
@@ -141,12 +122,7 @@ test "if Erwin takes over, the earlier stretch keeps its cost, and his cost noth
   for _ in 0..40 {
     round.go_back(1)
     expect round.erwins_next_peek() == at(13, minute: 5)
-    while round.erwins_next_peek() is some(tick) {
-      round.advance(tick - round.day.now)
-      expect round.peek([dice.below(100)])
-    }
-
-    round.advance(at(19))
+    finish_as_erwin(edit round, (_, _) => dice.below(100))
     costs = verdicts(round).map(((cost, _)) => cost)
     expect costs[0] == 91 and costs[1..].all(cost => cost == 0)
     expect (round.scorecard().earned - 180).abs() <= 1

@@ -2,13 +2,12 @@ import random
 import ./arrow { State }
 import ./boxes
 import ./clock { at, ticks_per_hour }
-import ./samples { two_cats }
-
-fn Round.finish(edit self) { @advance(@day.level.closes) }
+import ./helpers/levels { two_cats }
+import ./helpers/rounds { finish, finish_as_erwin, played }
 
 test "a day with no peeks has no luck" {
   var round = Round(two_cats(3))
-  round.finish()
+  finish(edit round)
   card = round.scorecard()
   expect (card.score, card.earned, card.luck) == (241, 241, 0)
 }
@@ -27,7 +26,7 @@ test "a last peek earns the same however it falls" {
   ] {
     var round = copy start
     expect round.peek([rolls[0], rolls[1]])
-    round.finish()
+    finish(edit round)
     average += likelihood * F64(round.scorecard().score)
     cards.push(round.scorecard())
   }
@@ -68,12 +67,7 @@ test "Erwin's score varies with the dice, but what he earns doesn't" {
   var round = Round(level), dice = random.new(7), scores = Set<Int>()
   for _ in 0..12 {
     round.restart()
-    while round.erwins_next_peek() is some(tick) {
-      round.advance(tick - round.day.now)
-      expect round.peek(level.cats.map(_ => dice.below(100)))
-    }
-
-    round.finish()
+    finish_as_erwin(edit round, (_, _) => dice.below(100))
     scores.add(round.scorecard().score)
     expect (round.scorecard().earned - round.benchmarks.erwin).abs() <= rounding
   }
@@ -98,12 +92,7 @@ test "whatever came before, an answer that's then played well doesn't change the
   earned = dice.map(rolls => {
     var round = copy start
     expect round.peek(rolls)
-    while round.erwins_next_peek() is some(tick) {
-      round.advance(tick - round.day.now)
-      expect round.peek(rolls)
-    }
-
-    round.finish()
+    finish_as_erwin(edit round, (_, cat) => rolls[cat])
     round.scorecard().earned
   })
 
@@ -120,7 +109,7 @@ test "starting again forgets the peeks and their luck" {
 
 test "the benchmark for never peeking is just what that scores" {
   var round = Round(boxes.all[each(0..boxes.all.size)])
-  round.finish()
+  finish(edit round)
   expect round.scorecard().score == round.benchmarks.idle
 }
 
@@ -132,7 +121,7 @@ test "stars go by what was earned, and not by the score" {
   for rolls in [(0, 0), (0, 99), (99, 0), (99, 99)] {
     var round = copy start
     expect round.peek([rolls.0, rolls.1])
-    round.finish()
+    finish(edit round)
     expect round.stars() == 3
     stars_by_score.add(round.benchmarks.stars_for(round.scorecard().score))
   }
@@ -142,11 +131,7 @@ test "stars go by what was earned, and not by the score" {
 
 // The score, the odds earned and the stars, for a day in the first box with just one peek.
 fn after_one_peek(tick: Tick, found: State) -> (Int, Int, Stars?) {
-  var round = Round(boxes.all[0])
-  round.advance(tick - round.day.now)
-  expect round.peek([if found == :awake { 0 } else { 99 }])
-  expect round.day.peeks[0].sightings[0].found == found
-  round.finish()
+  round = played(boxes.all[0], [(tick, found)])
   (round.scorecard().score, round.scorecard().earned, round.stars())
 }
 
@@ -188,7 +173,7 @@ test "going back gives the day as it was then, however often that's done" (steps
     }
   }
 
-  round.finish()
+  finish(edit round)
   expect (round.stars() is none) == steps.any(step => step is :go_back(_))
   round.restart()
   expect round.stars() == 0 and as_shown(round) == as_shown(starts[0])

@@ -1,5 +1,5 @@
 import ./day { Sighting }
-import ./samples { two_cats }
+import ./helpers/levels { two_cats }
 
 expect [signed(2.46, places: 1), signed(-2.46), signed(-0.04, places: 1)] == ["+2.5", "−2", "0.0"]
 expect [1372, 8, 0, -3, -15].map(tenths) == ["137.2", "0.8", "0.0", "−0.3", "−1.5"]
