@@ -1,10 +1,11 @@
-import test_tabs { css, open_tab, wait }
-import ./reading { arrow_degrees, attribute_of, awake_percent, number_in, peeks_left }
+import test_tabs { css, wait }
+import ./helpers/playing { box_tab, open_page, start_day }
+import ./helpers/reading { arrow_degrees, attribute_of, awake_percent, number_in, peeks_left }
 
 with test_tabs
 
 test "nothing moves until the day starts, and starting it from the stage spends no peek" {
-  tab = open_tab("/")
+  tab = open_page(frame_rate: 60, has_sound: true)
   wait(2s)
   expect tab.texts(css(".chance")) == ["0% awake", "100% asleep"]
   expect arrow_degrees(tab, "Mochi") == 0.0 and peeks_left(tab) == 14.0
@@ -15,8 +16,7 @@ test "nothing moves until the day starts, and starting it from the stage spends 
 
 // Mochi turns 20° a second, and sin²(30°) is a quarter.
 test "the arrow, the gauge, the chances and the two cats in the box all agree" {
-  tab = open_tab("/")
-  tab.click("Start the day")
+  tab = start_day(frame_rate: 60, has_sound: true)
   wait(3s)
   expect arrow_degrees(tab, "Mochi").is_near(60.0, 0.6)
   expect tab.texts(css(".chance")) == ["25% awake", "75% asleep"]
@@ -27,8 +27,7 @@ test "the arrow, the gauge, the chances and the two cats in the box all agree" {
 }
 
 test "a press on the button or the stage spends one peek, and snaps the arrow" {
-  tab = open_tab("/")
-  tab.click("Start the day")
+  tab = start_day(frame_rate: 60, has_sound: true)
   wait(4s)
   tab.click(each("Peek", css(".stage")))
   expect peeks_left(tab) == 13.0 and tab.count(css(".pips .spent")) == 1
@@ -37,8 +36,7 @@ test "a press on the button or the stage spends one peek, and snaps the arrow" {
 }
 
 test "a peek happens as the button goes down, and not again as it comes up" {
-  tab = open_tab("/")
-  tab.click("Start the day")
+  tab = start_day(frame_rate: 60, has_sound: true)
   wait(1s)
   tab.hover("Peek")
   tab.pointer_down()
@@ -50,8 +48,7 @@ test "a peek happens as the button goes down, and not again as it comes up" {
 
 test "once the peeks are spent, a press leaves the arrow alone" {
   set_time_limit(120s)
-  tab = open_tab("/")
-  tab.click("Start the day")
+  tab = start_day(frame_rate: 60, has_sound: true)
   wait(1s)
   for _ in 0..14 { tab.click("Peek") }
   wait(2s)
@@ -62,8 +59,7 @@ test "once the peeks are spent, a press leaves the arrow alone" {
 
 test "the schedule says what's due now, or else next" {
   set_time_limit(120s)
-  tab = open_tab("/")
-  tab.click("Start the day")
+  tab = start_day(frame_rate: 60, has_sound: true)
   expect tab.texts(css(".duty.due")) == ["Nap until 15:00"] and tab.count(css(".served")) == 0
   wait(10s)
   expect tab.texts(css(".duty")) == ["Dinner at 17:30"] and tab.count(css(".due")) == 0
@@ -74,8 +70,7 @@ test "the schedule says what's due now, or else next" {
 }
 
 test "reading the help pauses the day, and its keys don't reach the cat" {
-  tab = open_tab("/")
-  tab.click("Start the day")
+  tab = start_day(frame_rate: 60, has_sound: true)
   wait(1s)
   tab.click("How it works")
   held = arrow_degrees(tab, "Mochi")
@@ -88,7 +83,7 @@ test "reading the help pauses the day, and its keys don't reach the cat" {
 }
 
 test "the help explains the review and practice" {
-  tab = open_tab("/")
+  tab = open_page()
   tab.click("How it works")
   for words in ["A stretch's cost is", "Try again from here", "Watch Erwin from here", "no stars"] {
     expect tab.has_text(css("dialog"), words)
@@ -96,7 +91,7 @@ test "the help explains the review and practice" {
 }
 
 test "the help says when a finger scrolls, and when it peeks" {
-  tab = open_tab("/")
+  tab = open_page()
   tab.click("How it works")
   for words in ["paused, slide a finger from the cats to scroll", "finger lifts", "finger lands"] {
     expect tab.has_text(css("dialog"), words)
@@ -104,7 +99,7 @@ test "the help says when a finger scrolls, and when it peeks" {
 }
 
 test "the sound stays off after a reload" {
-  tab = open_tab("/")
+  tab = open_page(has_sound: true)
   expect tab.attribute("Sound", "aria-pressed") == "true"
   tab.click("Sound")
   tab.reload()
@@ -112,9 +107,9 @@ test "the sound stays off after a reload" {
 }
 
 test "the fullest box fits a phone, and a tap on it is one peek" {
-  tab = open_tab("/")
+  tab = open_page(frame_rate: 60, has_sound: true)
   tab.resize(360, 700)
-  tab.click(css("[role=tab]:nth-child(6)"))
+  tab.click(box_tab(6))
   tab.tap("Start the day")
   wait(1s)
   tab.tap(each("Peek", css(".stage")))
@@ -125,5 +120,5 @@ test "the fullest box fits a phone, and a tap on it is one peek" {
 
 test "random presses never break the page" {
   set_time_limit(120s)
-  open_tab("/").run_random_steps(60)
+  open_page(frame_rate: 60, has_sound: true).run_random_steps(60)
 }

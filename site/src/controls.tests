@@ -1,25 +1,17 @@
 import test_tabs { BrowserTab, css, wait }
-import ./reading {
-  arrow_degrees, awake_percent, peeks_left, open_quietly, start_box, wait_for_time,
-}
+import ./helpers/playing { open_page, pause_at, start_day }
+import ./helpers/reading { arrow_degrees, awake_percent, peeks_left }
 
 with test_tabs
 
-fn one_second_in() -> BrowserTab {
-  tab = open_quietly()
-  tab.press_in("Start the day", "enter")
-  wait(1s)
-  tab
-}
-
 test "a double click that starts the day wastes no peek" {
-  tab = open_quietly()
+  tab = open_page(frame_rate: 60)
   tab.double_click(each("Start the day", css(".stage")))
   expect tab.is_visible("Peek") and peeks_left(tab) == 14.0
 }
 
 test "presses are ignored for a day's first 0.4 seconds, and no longer" {
-  tab = open_quietly()
+  tab = open_page(frame_rate: 60)
   tab.press("space")
   wait(380ms)
   tab.press("space")
@@ -30,7 +22,8 @@ test "presses are ignored for a day's first 0.4 seconds, and no longer" {
 }
 
 test "each peek takes one from the count and the pips, down to none" {
-  tab = one_second_in()
+  tab = start_day(frame_rate: 60)
+  wait(1s)
   for spent in 1..=15 {
     tab.press("space")
     expect peeks_left(tab) == F64(max(14 - spent, 0))
@@ -42,7 +35,7 @@ test "each peek takes one from the count and the pips, down to none" {
 }
 
 test "Space starts the day, and then peeks wherever the focus is" {
-  tab = open_quietly()
+  tab = open_page(frame_rate: 60)
   tab.press("space")
   wait(1s)
   tab.press("space")
@@ -53,7 +46,8 @@ test "Space starts the day, and then peeks wherever the focus is" {
 
 test "a key that's held down peeks once" {
   key = each("space", "enter")
-  tab = one_second_in()
+  tab = start_day(frame_rate: 60)
+  wait(1s)
   tab.key_down(key)
   for _ in 0..5 { tab.key_repeat(key) }
   tab.key_up(key)
@@ -61,7 +55,8 @@ test "a key that's held down peeks once" {
 }
 
 test "a pause holds the arrow, and it goes on from the same place" {
-  tab = one_second_in()
+  tab = start_day(frame_rate: 60)
+  wait(1s)
   tab.click("Pause")
   held = arrow_degrees(tab, "Mochi")
   wait(5s)
@@ -72,7 +67,8 @@ test "a pause holds the arrow, and it goes on from the same place" {
 }
 
 test "a paused day can be peeked at, and stays paused" {
-  tab = one_second_in()
+  tab = start_day(frame_rate: 60)
+  wait(1s)
   tab.click("Pause")
   tab.click("Peek")
   wait(1s)
@@ -80,7 +76,8 @@ test "a paused day can be peeked at, and stays paused" {
 }
 
 test "hiding the tab pauses the day" {
-  tab = one_second_in()
+  tab = start_day(frame_rate: 60)
+  wait(1s)
   before = arrow_degrees(tab, "Mochi")
   tab.hide()
   wait(1m)
@@ -91,7 +88,8 @@ test "hiding the tab pauses the day" {
 
 test "a speed scales the rate, and choosing one doesn't move the arrow" {
   (label, degrees_a_second) = each(("½×", 10.0), ("2×", 40.0))
-  tab = one_second_in()
+  tab = start_day(frame_rate: 60)
+  wait(1s)
   before = arrow_degrees(tab, "Mochi")
   tab.click(label)
   expect arrow_degrees(tab, "Mochi").is_near(before, 1.0)
@@ -101,7 +99,8 @@ test "a speed scales the rate, and choosing one doesn't move the arrow" {
 
 // The longest frame is a twentieth of a second, in which Mochi turns one degree.
 test "an unwatched arrow never jumps, even when frames are scarce" {
-  tab = one_second_in()
+  tab = start_day(frame_rate: 60)
+  wait(1s)
   tab.set_frame_rate(each(2, 60))
   var before = arrow_degrees(tab, "Mochi")
   for _ in 0..200 {
@@ -115,7 +114,8 @@ test "an unwatched arrow never jumps, even when frames are scarce" {
 }
 
 test "starting over gives back the peeks and the morning" {
-  tab = one_second_in()
+  tab = start_day(frame_rate: 60)
+  wait(1s)
   tab.click("Peek")
   if each(true, false) { tab.click("Start over") } else { tab.press("r") }
   wait(1s)
@@ -125,7 +125,8 @@ test "starting over gives back the peeks and the morning" {
 
 // Enter sends a click with no count, as a screen reader does.
 test "a click with no count is one peek, with or without a press just before it" {
-  tab = one_second_in()
+  tab = start_day(frame_rate: 60)
+  wait(1s)
   if each(true, false) { tab.fire_event("Peek", "pointerdown") }
   tab.press("enter")
   expect peeks_left(tab) == 13.0
@@ -133,7 +134,8 @@ test "a click with no count is one peek, with or without a press just before it"
 
 // On a phone, Back to the cats is just over the Peek button.
 test "a double click that closes the help wastes no peek" {
-  tab = one_second_in()
+  tab = start_day(frame_rate: 60)
+  wait(1s)
   tab.resize(360, 700)
   tab.click("How it works")
   wait(1s)
@@ -145,7 +147,8 @@ test "a double click that closes the help wastes no peek" {
 // they end the day, and Start over comes last.
 test "no button but Peek spends a peek when it's double-clicked" {
   set_time_limit(120s)
-  tab = one_second_in()
+  tab = start_day(frame_rate: 60)
+  wait(1s)
   tab.resize(360, 700)
   tab.set_frame_rate(2)
   page = tab.bounding_box(css("main"))
@@ -178,7 +181,8 @@ type WayOut = click_button | space_on_button | click_over_box | click_over_peek_
 test "however the help is closed, doing that twice spends no peek, and a later press spends one" {
   set_time_limit(180s)
   way = each(WayOut.all)
-  tab = one_second_in()
+  tab = start_day(frame_rate: 60)
+  wait(1s)
   if way == :click_button { tab.resize(360, 700) }
   if way == :click_over_box { tab.point_at(css(".stage"), 30.0, 100.0) }
   if way == :click_over_peek_button {
@@ -199,9 +203,8 @@ test "however the help is closed, doing that twice spends no peek, and a later p
 }
 
 test "on a phone, the eyes for the largest allowance are in one row, with gaps between them" {
-  tab = open_quietly()
+  tab = open_page(box: 2)
   tab.resize(each(320, 390), 700)
-  tab.click(css("[role=tab]:nth-child(2)"))
   eyes = tab.bounding_boxes(css(".pips span"))
   expect eyes.size == 18 and not tab.overflows_horizontally(css("html"))
   for index in 1..eyes.size {
@@ -236,9 +239,8 @@ fn expect_controls_to_fit(tab: BrowserTab, is_touch: Bool) {
 test "the count and every control are whole and apart, and are no taller than they were" {
   set_time_limit(120s)
   is_touch = each(false, true)
-  tab = start_box(6, is_touch: is_touch)
-  wait_for_time(tab, "10:40")
-  tab.press("p")
+  tab = start_day(box: 6, speed: :fast, is_touch: is_touch)
+  pause_at(tab, "10:40")
   expect ["14 peeks left", "Skip", "Resume"].all(words => tab.is_visible(words))
   expect_controls_to_fit(tab, is_touch)
   tab.press("r")

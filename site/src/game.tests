@@ -1,19 +1,11 @@
 import test_tabs { BrowserTab, becomes_true, css, wait }
-import ./reading {
-  arrow_degrees, attribute_of, awake_percent, number_in, peeks_left, open_quietly, start_day,
-}
+import ./helpers/playing { open_page, start_day }
+import ./helpers/reading { arrow_degrees, attribute_of, awake_percent, number_in, peeks_left }
 
 with test_tabs
 
-fn watch_erwin() -> BrowserTab {
-  tab = open_quietly()
-  tab.set_frame_rate(20)
-  tab.click("Show me how")
-  tab
-}
-
 test "Erwin peeks by himself, earns his benchmark, and wins the player no stars" {
-  tab = watch_erwin()
+  tab = start_day(watcher: :erwin)
   wait(24s)
   expect tab.is_visible("That's how Erwin does it.") and tab.count(css(".peeks tbody tr")) > 5
   expect number_in(tab.texts(css(".earned dd"))[0]).is_near(190.0, 1.0)
@@ -21,7 +13,7 @@ test "Erwin peeks by himself, earns his benchmark, and wins the player no stars"
 }
 
 test "the player can't spend Erwin's peeks, and he doesn't spend the player's" {
-  tab = watch_erwin()
+  tab = start_day(watcher: :erwin)
   wait(2s)
   tab.click("Pause")
   left = peeks_left(tab)
@@ -36,7 +28,7 @@ test "the player can't spend Erwin's peeks, and he doesn't spend the player's" {
 }
 
 test "the page doesn't tell someone who's watching Erwin to peek" {
-  tab = open_quietly()
+  tab = open_page()
   expect tab.has_text(css(".latest"), "Space to peek")
   tab.click("Show me how")
   expect not tab.has_text(css(".latest"), "Space to peek")
@@ -44,7 +36,7 @@ test "the page doesn't tell someone who's watching Erwin to peek" {
 
 test "in anyone's day, the page says to peek just when that works" {
   (before, start) = (each(none, some("Show me how")), each("Start the day", "Show me how"))
-  tab = open_quietly()
+  tab = open_page()
   if before is some(earlier) {
     tab.click(earlier)
     tab.press("r")
@@ -61,7 +53,7 @@ test "in anyone's day, the page says to peek just when that works" {
 
 // His first peek in this box is due at 12:15.
 test "a peek that Erwin had planned isn't made on the player's day" {
-  tab = watch_erwin()
+  tab = start_day(watcher: :erwin)
   wait(600ms)
   expect peeks_left(tab) == 14.0
   tab.press("r")
@@ -74,10 +66,7 @@ test "a peek that Erwin had planned isn't made on the player's day" {
 // die, Mochi could never be awake while Fizz slept.
 test "each cat has a die of its own, which falls as its displayed chance says" {
   set_time_limit(180s)
-  tab = open_quietly()
-  tab.set_frame_rate(20)
-  tab.press_in(css("[role=tab]:nth-child(4)"), "enter")
-  tab.press_in("2×", "enter")
+  tab = open_page(box: 4, speed: :fast)
   var answers = List<(Bool, Bool)>()
   for _ in 0..120 {
     tab.press_in("Start the day", "space")
@@ -137,8 +126,7 @@ test "while the day runs, a press peeks at the very tick and chance that were on
 // second, a frame seldom ends on one of Erwin's marks by itself.
 test "Erwin's chances are on the screen for a frame before he peeks at them" {
   set_time_limit(120s)
-  tab = watch_erwin()
-  tab.set_frame_rate(30)
+  tab = start_day(watcher: :erwin, frame_rate: 30)
   is_skipping = each(false, true)
   tab.click(if is_skipping { "Skip" } else { "2×" })
   var frames = List<Frame>()

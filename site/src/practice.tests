@@ -1,8 +1,6 @@
 import test_tabs { BrowserTab, css, wait }
-import ./reading {
-  attribute_of, number_in, peeks_left, play_one_peek, review_lines, start_box, wait_for_report,
-  wait_for_time,
-}
+import ./helpers/playing { play_one_peek, start_day, wait_for_report, wait_for_time }
+import ./helpers/reading { attribute_of, number_in, peeks_left, review_lines }
 
 with test_tabs
 
@@ -19,16 +17,9 @@ fn saved_stars(tab: BrowserTab) -> Text {
   attribute_of(tab, "[aria-selected=true] .stars", "aria-label")
 }
 
-// A day in the first box with no peeks, which has just ended.
-fn idle_day() -> BrowserTab {
-  tab = start_box(1)
-  wait_for_report(tab)
-  tab
-}
-
 test "trying again returns to the moment, paused, and the same play gives the same report" {
   set_time_limit(120s)
-  tab = start_box(1)
+  tab = start_day(speed: :fast)
   play_one_peek(tab, false)
   review = review_lines(tab)
   wait(1100ms)
@@ -51,7 +42,7 @@ test "trying again returns to the moment, paused, and the same play gives the sa
 
 test "Erwin plays on at once from a stretch's start, and the report covers the whole day" {
   set_time_limit(120s)
-  tab = start_box(1)
+  tab = start_day(speed: :fast)
   play_one_peek(tab, false)
   tab.press_in(watch_erwin(2), "enter")
   expect tab.texts(css("time")) == ["13:00"] and tab.is_visible("Pause")
@@ -75,7 +66,8 @@ test "Erwin plays on at once from a stretch's start, and the report covers the w
 // It goes back until the dice find Mochi awake, which is just what mustn't win stars.
 test "practice shows no stars and saves none, though the same day wins two after Play again" {
   set_time_limit(120s)
-  tab = idle_day()
+  tab = start_day(speed: :fast)
+  wait_for_report(tab)
   saved = tab.stored(:local, "watched-cat-progress")
   loop {
     tab.press_in(try_again(1), "enter")
@@ -105,7 +97,7 @@ test "practice shows no stars and saves none, though the same day wins two after
 
 test "each of several stretches at one instant goes back to its own number of peeks" {
   set_time_limit(120s)
-  tab = start_box(3)
+  tab = start_day(box: 3, speed: :fast)
   tab.press("p")
   wait(1s)
   for _ in 0..4 { tab.press("space") }
@@ -125,7 +117,7 @@ test "every way out of practice gives an ordinary day from its opening" {
     (watch_erwin(2), true, "My turn"),
     (try_again(2), true, "Watch Erwin"),
   )
-  tab = start_box(1)
+  tab = start_day(speed: :fast)
   wait_for_time(tab, "18:00")
   tab.press("space")
   wait_for_report(tab)
@@ -141,7 +133,8 @@ test "every way out of practice gives an ordinary day from its opening" {
 test "a key that's pressed twice goes back, and does nothing else" {
   set_time_limit(120s)
   (button, key) = (each(try_again(1), watch_erwin(1)), each("space", "enter"))
-  tab = idle_day()
+  tab = start_day(speed: :fast)
+  wait_for_report(tab)
   tab.press_in(button, key)
   wait(100ms)
   tab.press(key)
@@ -150,7 +143,8 @@ test "a key that's pressed twice goes back, and does nothing else" {
 
 test "Tab goes from the report to each way back, and going back leaves the focus on Peek" {
   set_time_limit(120s)
-  tab = idle_day()
+  tab = start_day(speed: :fast)
+  wait_for_report(tab)
   tab.focus("Next box")
   for stop in [css(".costliest button"), css(".stretches"), try_again(1), watch_erwin(1)] {
     tab.press("tab")
@@ -167,7 +161,8 @@ test "a double click goes back, and spends no peek" {
   set_time_limit(180s)
   (button, width) =
     each((css(".costliest button"), 1280), (try_again(1), 360), (watch_erwin(1), 360))
-  tab = idle_day()
+  tab = start_day(speed: :fast)
+  wait_for_report(tab)
   tab.resize(width, 700)
   wait(1100ms)
   tab.double_click(button)
@@ -177,7 +172,7 @@ test "a double click goes back, and spends no peek" {
 // The window is tall enough to show the notebook without scrolling.
 test "the notebook's buttons take no press in their first second, and then they do" {
   set_time_limit(120s)
-  tab = start_box(1)
+  tab = start_day(speed: :fast)
   tab.resize(1280, 1000)
   wait_for_report(tab)
   notebook = tab.bounding_box(css(".notebook"))
@@ -195,7 +190,7 @@ test "the notebook's buttons take no press in their first second, and then they 
 
 test "on a small phone, a tap far down the notebook brings the box back into view" {
   set_time_limit(120s)
-  tab = start_box(6)
+  tab = start_day(box: 6, speed: :fast)
   wait(1s)
   for _ in 0..5 { tab.press("space") }
   tab.resize(320, 480)

@@ -1,8 +1,7 @@
 import test_tabs { BrowserTab, css, role, wait }
-import ./reading {
-  attribute_of, awake_percent, number_in, open_quietly, start_box, start_day, wait_for_report,
-  wait_for_time,
-}
+import ./game { Watcher }
+import ./helpers/playing { start_day, wait_for_report, wait_for_time }
+import ./helpers/reading { attribute_of, awake_percent, number_in }
 
 with test_tabs
 
@@ -130,12 +129,8 @@ test "a late Space doesn't dismiss the report, but Play again does" {
 // On a phone, Next box appears just where Fizz's box was.
 test "a press on a cat's box that comes just too late doesn't dismiss the report" {
   set_time_limit(120s)
-  tab = open_quietly()
+  tab = start_day(box: 6, speed: :fast)
   tab.resize(360, 700)
-  tab.set_frame_rate(20)
-  tab.click(css("[role=tab]:nth-child(6)"))
-  tab.click("2×")
-  tab.click("Start the day")
   tab.point_at(css("[aria-label=Fizz] .box"), 40.0, 15.0)
   wait_for_report(tab)
   tab.pointer_down()
@@ -158,12 +153,9 @@ fn press_report_at(tab: BrowserTab, x: F64, y: F64, is_finger: Bool) {
 // It finds the controls for itself, so it covers any that are added.
 test "no control on a report takes a press in its first second, and then they do" {
   set_time_limit(180s)
-  (start, is_finger) = (each("Start the day", "Show me how"), each(false, true))
-  tab = open_quietly()
+  (watcher, is_finger) = (each(Watcher.all), each(false, true))
+  tab = start_day(watcher: watcher, speed: :fast)
   if is_finger { tab.resize(360, 700) }
-  tab.set_frame_rate(20)
-  tab.click("2×")
-  tab.click(start)
   wait_for_report(tab)
   report = tab.bounding_box(css(".report"))
   middles = tab.bounding_boxes(css(".report :is(a, button, input, select)"))
@@ -193,7 +185,7 @@ test "the keyboard can use a new report at once" {
 // A second peek at the same instant has three chances of 100%, which are the longest to write.
 test "on a phone, the notebook takes three lines for a peek at three cats" {
   set_time_limit(120s)
-  tab = start_box(6)
+  tab = start_day(box: 6, speed: :fast)
   wait(3s)
   for _ in 0..2 { tab.press("space") }
   wait_for_report(tab)
@@ -208,7 +200,7 @@ test "on a phone, the notebook takes three lines for a peek at three cats" {
 
 test "on a phone, the last box's benchmark for never peeking is clear of Erwin's line" {
   set_time_limit(120s)
-  tab = start_box(6)
+  tab = start_day(box: 6, speed: :fast)
   wait_for_report(tab)
   tab.resize(360, 700)
   expect tab.texts(css(".benchmark")) == ["Never peeking: 470", "Erwin, the expert: 761"]

@@ -1,5 +1,6 @@
 import test_tabs { BoundingBox, BrowserTab, css, wait }
-import ./reading { number_in, start_box, wait_for_report, wait_for_time }
+import ./helpers/playing { start_day, wait_for_report, wait_for_time }
+import ./helpers/reading { number_in }
 import ./strays { Seeds }
 
 with test_tabs
@@ -32,7 +33,7 @@ test "on a phone, the star marks are apart, and Erwin's line misses the other be
   set_time_limit(120s)
   (box, marks, idle, erwin) =
     each((3, "235 283 323", 179, 339), (6, "572 660 732", 470, 761), (7, "544 592 632", 488, 648))
-  tab = start_box(box)
+  tab = start_day(box: box, speed: :fast)
   wait_for_report(tab)
   for width in [320, 360, 390] {
     tab.resize(width, 700)
@@ -72,7 +73,7 @@ fn expect_room_for_the_sum(tab: BrowserTab) {
 test "a luck of three digits is clear of the equals sign" {
   set_time_limit(240s)
   (time, luck) = each(("9:28", "+122"), ("8:48", "−122"))
-  tab = start_box(6)
+  tab = start_day(box: 6, speed: :fast)
   play_for_luck(tab, time, luck)
   expect tab.texts(css(".report .luck dd")) == [luck]
   for width in [320, 360, 390, 961, 1280] {
@@ -106,7 +107,7 @@ fn expect_all_to_stand_clear(tab: BrowserTab) {
 }
 
 fn expect_a_clear_report(box: Int) {
-  tab = start_box(box)
+  tab = start_day(box: box, speed: :fast)
   wait_for_report(tab)
   for width in [320, 340, 360, 390, 440, 667, 960, 961, 1280] {
     tab.resize(width, 700)

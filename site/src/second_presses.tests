@@ -1,7 +1,6 @@
 import test_tabs { BrowserTab, css, wait }
-import ./reading {
-  open_quietly, peeks_left, press_at, start_box, start_day, wait_for_report, wait_for_time,
-}
+import ./helpers/playing { open_page, press_at, start_day, wait_for_report, wait_for_time }
+import ./helpers/reading { peeks_left }
 
 with test_tabs
 
@@ -19,7 +18,7 @@ test "two presses on Watch Erwin from here leave him playing on, and a later Pau
   set_time_limit(120s)
   (down, is_finger) = each((630.0, false), (630.0, true), (720.0, false))
   button = css(".stretches tr:nth-child(2) button:last-child")
-  tab = start_box(1)
+  tab = start_day(speed: :fast)
   tab.resize(390, 800)
   wait_for_time(tab, "13:00")
   tab.press("space")
@@ -36,7 +35,7 @@ test "two presses on Watch Erwin from here leave him playing on, and a later Pau
 }
 
 test "two presses on Show me how leave Erwin playing" {
-  tab = open_quietly()
+  tab = open_page()
   press_twice(tab, "Show me how", each(0.5, 0.95), each(false, true))
   expect tab.is_visible("Erwin is watching. My turn!") and tab.is_visible("Pause")
 }
@@ -72,7 +71,7 @@ test "a second press is dropped if it begins within 0.4 seconds, however long it
 }
 
 test "a quick press counts if it's somewhere else, or on a neighbor that was already there" {
-  tab = open_quietly()
+  tab = open_page()
   tab.click("Start the day")
   tab.click("Pause")
   border = tab.bounding_box("2×")
@@ -92,28 +91,14 @@ test "two presses outside the help close it, and don't reach the button behind" 
   expect tab.count(css("dialog")) == 0 and tab.is_visible("Resume")
 }
 
-// Each screen, and where its controls are. Those in the header are the same on all of them.
-table Screen | controls: Str {
-  ready      | "button, #stage"
-  my_day     | ".controls button"
-  erwins_day | ".controls button"
-  help       | "dialog button"
-  report     | ".report button, .stretches button"
-}
-
-fn open_screen(screen: Screen, width: Int, height: Int) -> BrowserTab {
-  tab = open_quietly()
-  tab.set_frame_rate(20)
-  tab.press_in("2×", "enter")
-  if screen != :ready {
-    tab.press_in(if screen == :erwins_day { "Show me how" } else { "Start the day" }, "enter")
-  }
-
-  if screen == :help { tab.press_in("How it works", "enter") }
-  if screen == :report { wait_for_report(tab) }
-  tab.resize(width, height)
-  wait(1s)
-  tab
+// Each screen, the buttons that lead to it, and where its controls are. Those in the header are the
+// same on all of them.
+table Screen | way_there: List<Text>             | controls: Str {
+  ready      | []                                | "button, #stage"
+  my_day     | ["Start the day"]                 | ".controls button"
+  erwins_day | ["Show me how"]                   | ".controls button"
+  help       | ["Start the day", "How it works"] | "dialog button"
+  report     | ["Start the day"]                 | ".report button, .stretches button"
 }
 
 // Where the game has got to. Erwin spends peeks by himself, so his aren't counted.
@@ -129,7 +114,11 @@ test "on every screen, a second press does nothing unless its control has stayed
   (screen, (width, height)) = (each(Screen.all), each((390, 800), (1280, 800)))
   var index = 0
   loop {
-    tab = open_screen(screen, width, height)
+    tab = open_page(speed: :fast)
+    for button in screen.way_there { tab.press_in(button, "enter") }
+    if screen == :report { wait_for_report(tab) }
+    tab.resize(width, height)
+    wait(1s)
     if screen == :help { tab.hover("Back to the cats") }
     (labels, boxes) = (tab.texts(css(screen.controls)), tab.bounding_boxes(css(screen.controls)))
     box = boxes[index]

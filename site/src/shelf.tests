@@ -1,11 +1,8 @@
-import test_tabs { BrowserTab, css, open_blank_tab, wait }
-import ./reading {
-  arrow_degrees, attribute_of, awake_percent, peeks_left, start_day, open_quietly, wait_for_time,
-}
+import test_tabs { BrowserTab, css, wait }
+import ./helpers/playing { box_tab, open_page, start_day, wait_for_time }
+import ./helpers/reading { arrow_degrees, attribute_of, awake_percent, peeks_left }
 
 with test_tabs
-
-fn box(number: Int) -> Text { css("[role=tab]:nth-child({number})") }
 
 fn stars_on(tab: BrowserTab, number: Int) -> Text {
   attribute_of(tab, "[role=tab]:nth-child({number}) .stars", "aria-label")
@@ -14,8 +11,8 @@ fn stars_on(tab: BrowserTab, number: Int) -> Text {
 // Mochi turns 20° a second, Pepper 30° and Fizz 40°.
 test "the last box has three cats at three rates, and one peek snaps them all" {
   set_time_limit(120s)
-  tab = open_quietly()
-  tab.click(box(6))
+  tab = open_page(frame_rate: 60)
+  tab.click(box_tab(6))
   tab.press("space")
   wait(3s)
   tab.click("Pause")
@@ -31,10 +28,7 @@ test "the last box has three cats at three rates, and one peek snaps them all" {
 
 // The cats reach 40°, 60° and 80°, so no two of these six chances are alike.
 test "each of three cats is drawn with its own chances, which are those that a peek reports" {
-  tab = open_quietly()
-  tab.set_frame_rate(20)
-  tab.click(box(6))
-  tab.press("space")
+  tab = start_day(box: 6)
   wait_for_time(tab, "8:40")
   cats = [("Mochi", 12), ("Pepper", 25), ("Fizz", 41)]
   for (cat, awake) in cats {
@@ -61,9 +55,9 @@ test "choosing another box abandons the day, but choosing the same one doesn't" 
   tab = start_day()
   wait(1s)
   tab.click("Peek")
-  tab.click(box(1))
+  tab.click(box_tab(1))
   expect peeks_left(tab) == 13.0
-  tab.click(box(3))
+  tab.click(box_tab(3))
   wait(1s)
   expect tab.is_visible("Short rations") and tab.is_visible("Start the day")
   expect peeks_left(tab) == 4.0 and arrow_degrees(tab, "Fizz") == 0.0
@@ -99,12 +93,8 @@ test "following the tip wins stars, which outlast a worse day and a reload" {
 // by 18:00, an hour before the day is over.
 test "only a finished day wins stars, for its own box, and the other boxes keep theirs" {
   is_finished = each(true, false)
-  tab = open_quietly()
+  tab = start_day(box: 3, speed: :fast)
   tab.store(:local, "watched-cat-progress", `{"stars":{"The watched pot":2,"The strays":3}}`)
-  tab.set_frame_rate(20)
-  tab.click(box(3))
-  tab.click("2×")
-  tab.press_in("Start the day", "space")
   wait_for_time(tab, "10:00")
   tab.press("space")
   wait(13s)
@@ -119,15 +109,9 @@ test "only a finished day wins stars, for its own box, and the other boxes keep 
 
 test "a worse day that ends later in another tab doesn't take a star away" {
   set_time_limit(120s)
-  (better, worse) = (open_quietly(), open_quietly())
-  for tab in [better, worse] {
-    tab.set_frame_rate(20)
-    tab.click(box(3))
-    tab.click("2×")
-    tab.press_in("Start the day", "space")
-    wait(500ms)
-  }
-
+  better = start_day(box: 3, speed: :fast)
+  wait(500ms)
+  worse = start_day(box: 3, speed: :fast)
   wait_for_time(better, "10:00")
   better.press("space")
   wait(16s)
@@ -137,19 +121,16 @@ test "a worse day that ends later in another tab doesn't take a star away" {
 }
 
 test "saved progress that can't be read counts as none" {
-  tab = open_blank_tab()
+  tab = open_page()
   (saved, stars) =
     each((`{"stars":{"The watched pot":2}}`, 2), (`{"stars":{"The watched pot":9}}`, 0))
   tab.store(:local, "watched-cat-progress", saved)
-  tab.visit("/")
+  tab.reload()
   expect stars_on(tab, 1) == "{stars} of 3 stars"
 }
 
 test "Play again keeps the same strays, and More strays brings others" {
-  tab = open_quietly()
-  tab.set_frame_rate(20)
-  tab.click(box(7))
-  tab.click("2×")
+  tab = open_page(box: 7, speed: :fast)
   schedule = tab.texts(css(".lane"))
   for button in ["Play again", "More strays"] {
     expect tab.texts(css(".lane")) == schedule

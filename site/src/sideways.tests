@@ -1,15 +1,7 @@
 import test_tabs { BrowserTab, css, wait }
-import ./reading { open_quietly, wait_for_report, wait_for_time }
+import ./helpers/playing { open_page, start_day, wait_for_report, wait_for_time }
 
 with test_tabs
-
-fn open_box(number: Int, width: Int, height: Int) -> BrowserTab {
-  tab = open_quietly(is_touch: true)
-  tab.set_frame_rate(20)
-  tab.resize(width, height)
-  tab.press_in(css("[role=tab]:nth-child({number})"), "enter")
-  tab
-}
 
 // Each arrow stays within its dial. The controls float over the page, and so do the stage's lines
 // of text, so those are what could hide something.
@@ -33,7 +25,8 @@ fn expect_day_in_view(tab: BrowserTab, width: Int, height: Int) {
 test "on a phone held sideways, a day starts with the arrows, chances and controls in view" {
   set_time_limit(120s)
   (box, (width, height)) = (each(1, 4, 6), each((667, 331), (844, 340)))
-  tab = open_box(box, width, height)
+  tab = open_page(box: box, is_touch: true)
+  tab.resize(width, height)
   tab.tap(each("Start the day", "Show me how"))
   wait(100ms)
   expect_day_in_view(tab, width, height)
@@ -47,7 +40,8 @@ const screens = [
 
 test "on any screen that wide, a day starts in view, wherever the page had been scrolled to" {
   set_time_limit(240s)
-  tab = open_box(each(1, 2, 4, 6, 7), 667, 331)
+  tab = open_page(box: each(1, 2, 4, 6, 7), is_touch: true)
+  tab.resize(667, 331)
   for (width, height) in screens {
     tab.resize(width, height)
     for (start, scroll) in [("Start the day", -1000.0), ("Show me how", 1000.0)] {
@@ -61,7 +55,8 @@ test "on any screen that wide, a day starts in view, wherever the page had been 
 
 test "a day that's started from its tab or its box is in view too" {
   set_time_limit(120s)
-  tab = open_box(6, 667, 331)
+  tab = open_page(box: 6, is_touch: true)
+  tab.resize(667, 331)
   if each(true, false) { tab.press("space") } else { tab.click(css(".station:first-child h3")) }
   expect_day_in_view(tab, 667, 331)
 }
@@ -70,9 +65,8 @@ test "a day that's started from its tab or its box is in view too" {
 test "on any screen that wide, every way from the report into a day leaves it in view" {
   set_time_limit(240s)
   (box, late) = each((1, "18:56"), (4, "18:56"), (6, "19:56"))
-  tab = open_box(box, 667, 331)
-  tab.press_in("2×", "enter")
-  tab.press_in("Start the day", "enter")
+  tab = start_day(box: box, speed: :fast, is_touch: true)
+  tab.resize(667, 331)
   wait_for_time(tab, late)
   tab.press("space")
   for index, (width, height) in screens {
@@ -93,7 +87,8 @@ test "on any screen that wide, every way from the report into a day leaves it in
 
 test "starting a day doesn't scroll an upright phone or a desktop" {
   (width, height) = each((390, 664), (1280, 500))
-  tab = open_box(6, width, height)
+  tab = open_page(box: 6, is_touch: true)
+  tab.resize(width, height)
   tab.scroll_by(css(".controls"), 0.0, 1000.0)
   before = tab.bounding_box(css(".stage"))
   tab.click("Start the day")

@@ -1,17 +1,9 @@
 import test_tabs { BrowserTab, becomes_true, css, wait }
-import ./reading {
-  arrow_degrees, attribute_of, awake_percent, number_in, open_quietly, peeks_left, start_box,
-  start_day, wait_for_report, wait_for_time,
-}
+import ./game { Watcher }
+import ./helpers/playing { open_page, pause_at, start_day, wait_for_report, wait_for_time }
+import ./helpers/reading { arrow_degrees, attribute_of, awake_percent, number_in, peeks_left }
 
 with test_tabs
-
-fn paused_at(box: Int, time: Str) -> BrowserTab {
-  tab = start_box(box)
-  wait_for_time(tab, time)
-  tab.press("p")
-  tab
-}
 
 fn clock(tab: BrowserTab) -> Text { tab.texts(css("time"))[0] }
 
@@ -28,14 +20,15 @@ fn expect_to_stop_at(tab: BrowserTab, time: Str) {
 }
 
 test "a paused day skips to the end of the nap, and spends no peek" {
-  tab = paused_at(1, "14:58")
+  tab = start_day(speed: :fast)
+  pause_at(tab, "14:58")
   if each(true, false) { tab.click("Skip") } else { tab.press("s") }
   expect_to_stop_at(tab, "15:00")
   expect (awake_percent(tab, "Mochi"), peeks_left(tab), score(tab)) == (100.0, 14.0, 50.0)
 }
 
 test "a running day skips to any cat's stop, and resumes at the speed that it had" {
-  tab = start_box(6)
+  tab = start_day(box: 6, speed: :fast)
   wait_for_time(tab, "10:28")
   tab.press("s")
   expect_to_stop_at(tab, "10:30")
@@ -51,7 +44,8 @@ type Press = click | double_click | held(key: Text)
 
 test "from one stop, a skip goes to the next, and no further for a double click or a held key" {
   set_time_limit(120s)
-  tab = paused_at(3, "10:00")
+  tab = start_day(box: 3, speed: :fast)
+  pause_at(tab, "10:00")
   match each(Press.click, Press.double_click, Press.held("s"), Press.held("enter")) {
     :click => tab.click("Skip")
     :double_click => tab.double_click("Skip")
@@ -73,7 +67,8 @@ test "from one stop, a skip goes to the next, and no further for a double click 
 
 test "a double click or tap skips once, even if that's over at once, and a later one skips again" {
   set_time_limit(120s)
-  tab = paused_at(1, "14:58")
+  tab = start_day(speed: :fast)
+  pause_at(tab, "14:58")
   if each(true, false) {
     tab.double_click("Skip")
   } else {
@@ -89,8 +84,7 @@ test "a double click or tap skips once, even if that's over at once, and a later
 
 test "S pressed twice skips once, and again a second later" {
   tab = start_day()
-  wait_for_time(tab, "14:55")
-  tab.press("p")
+  pause_at(tab, "14:55")
   tab.set_frame_rate(60)
   tab.press("s")
   wait(each(100ms, 300ms))
@@ -104,12 +98,9 @@ test "S pressed twice skips once, and again a second later" {
 
 // The first skip is over at once. Presses that are ignored don't put off the next that counts.
 test "however a key is hammered, it skips again just when 0.4 seconds have passed" {
-  (start, key) = (each("Start the day", "Show me how"), each("s", "enter"))
+  (watcher, key) = (each(Watcher.all), each("s", "enter"))
   (repeats, gap) = each((1, 390ms), (3, 120ms), (1, 410ms), (2, 210ms))
-  tab = open_quietly()
-  tab.set_frame_rate(20)
-  tab.press_in("2×", "enter")
-  tab.press_in(start, "enter")
+  tab = start_day(watcher: watcher, speed: :fast)
   expect becomes_true(1m, () => clock(tab) >= "14:57")
   if each(true, false) { tab.press("p") }
   tab.press_in("Skip", key)
@@ -122,14 +113,15 @@ test "however a key is hammered, it skips again just when 0.4 seconds have passe
 }
 
 test "an S that didn't skip doesn't hold off the next" {
-  tab = open_quietly()
+  tab = open_page()
   for key in ["s", "enter", "s"] { tab.press(key) }
   expect_to_stop_at(tab, "15:00")
 }
 
 test "a double click that skips to the close leaves the report there" {
   set_time_limit(120s)
-  tab = paused_at(1, "18:58")
+  tab = start_day(speed: :fast)
+  pause_at(tab, "18:58")
   tab.resize(each(320, 1280), 700)
   tab.double_click("Skip")
   wait(1s)
@@ -138,7 +130,8 @@ test "a double click that skips to the close leaves the report there" {
 
 test "with no peeks left, a skip ends the day" {
   set_time_limit(120s)
-  tab = paused_at(3, "9:30")
+  tab = start_day(box: 3, speed: :fast)
+  pause_at(tab, "9:30")
   for _ in 0..4 { tab.press("space") }
   tab.press("s")
   wait_for_report(tab)
@@ -150,8 +143,7 @@ test "with no peeks left, a skip ends the day" {
 fn peek_once_and_skip_the_end(tab: BrowserTab) {
   wait_for_time(tab, "13:00")
   tab.press("space")
-  wait_for_time(tab, "18:58")
-  tab.press("p")
+  pause_at(tab, "18:58")
   tab.press("s")
   wait_for_report(tab)
 }
@@ -161,7 +153,7 @@ test "a day that's skipped to its close wins and saves its stars, unless it's pr
   set_time_limit(180s)
   is_practice = each(false, true)
   try_from_the_opening = css(".stretches tr:first-child button:first-child")
-  tab = start_box(1)
+  tab = start_day(speed: :fast)
   wait_for_report(tab)
   loop {
     tab.press_in(if is_practice { try_from_the_opening } else { "Play again" }, "enter")
@@ -185,9 +177,7 @@ test "a day that's skipped to its close wins and saves its stars, unless it's pr
 // A stretch only costs 0.0 if it ends on the very mark that he had planned.
 test "Erwin makes every peek and gives his own report, whether his day is skipped in part or all" {
   set_time_limit(120s)
-  tab = open_quietly()
-  tab.set_frame_rate(20)
-  tab.click("Show me how")
+  tab = start_day(watcher: :erwin)
   if each(true, false) {
     wait_for_time(tab, "18:58")
   } else {
@@ -211,7 +201,7 @@ test "Erwin makes every peek and gives his own report, whether his day is skippe
 }
 
 test "S changes nothing before the day or on its report" {
-  tab = if each(true, false) { open_quietly() } else { start_box(1) }
+  tab = if each(true, false) { open_page() } else { start_day(speed: :fast) }
   wait(12s)
   before = tab.screen()
   expect tab.is_visible("Start the day") or tab.is_visible("Play again")
@@ -223,7 +213,8 @@ test "S changes nothing before the day or on its report" {
 
 test "the help lists S for Skip, which changes nothing while it's open, or afterward" {
   set_time_limit(120s)
-  tab = paused_at(1, "12:30")
+  tab = start_day(speed: :fast)
+  pause_at(tab, "12:30")
   tab.click("How it works")
   expect tab.texts(css(".shortcuts dt, .shortcuts dd")).join(" ").contains(" Skip S ")
   if each(false, true) { tab.click(css("dialog h3", text: "The arrow")) }
@@ -241,10 +232,7 @@ test "the help lists S for Skip, which changes nothing while it's open, or after
 test "an unwatched arrow never jumps in a skip, which is quick even at the slowest speed" {
   set_time_limit(120s)
   frames_a_second = each(2, 60)
-  tab = open_quietly()
-  tab.set_frame_rate(frames_a_second)
-  tab.click("½×")
-  tab.click("Start the day")
+  tab = start_day(speed: :slow, frame_rate: frames_a_second)
   tab.press("s")
 
   // A test's press is followed by three frames before the page can be read.
@@ -261,7 +249,8 @@ test "an unwatched arrow never jumps in a skip, which is quick even at the slowe
 }
 
 test "a press during a skip spends no peek, and one at its stop does" {
-  tab = paused_at(1, "12:30")
+  tab = start_day(speed: :fast)
+  pause_at(tab, "12:30")
   tab.press("s")
   wait(500ms)
   if each(true, false) { tab.press("space") } else { tab.click(css(".stage")) }
@@ -276,7 +265,8 @@ type Interruption = pause | hide | help | start_over
 
 test "a skip that's interrupted is over, and the day then runs on past its stop" {
   set_time_limit(120s)
-  tab = paused_at(1, "14:00")
+  tab = start_day(speed: :fast)
+  pause_at(tab, "14:00")
   tab.press("s")
   wait(500ms)
   match each(Interruption.all) {

@@ -1,5 +1,6 @@
 import test_tabs { BrowserTab, css, wait }
-import ./reading { peeks_left, start_box, wait_for_time }
+import ./helpers/playing { pause_at, start_day, wait_for_time }
+import ./helpers/reading { peeks_left }
 
 with test_tabs
 
@@ -7,9 +8,8 @@ with test_tabs
 // overlap another, whatever that one says.
 test "on a phone, each of three cats' duties is whole, and keeps to its own column" {
   set_time_limit(120s)
-  tab = start_box(6)
-  wait_for_time(tab, "10:40")
-  tab.press("p")
+  tab = start_day(box: 6, speed: :fast)
+  pause_at(tab, "10:40")
   expect tab.texts(css(".duty")) == ["Lunch at 12:00", "Breakfast until 11:30", "Nap at 15:00"]
   for width in [320, 360, 390, 440, 441] {
     tab.resize(width, 700)
@@ -27,7 +27,7 @@ const peppers_dial = css("[aria-label=Pepper] .dial")
 
 // The last box on a phone that's too short for its waves. The day is running.
 fn last_box_at(time: Str) -> BrowserTab {
-  tab = start_box(6, is_touch: true)
+  tab = start_day(box: 6, speed: :fast, is_touch: true)
   tab.resize(390, 664)
   wait_for_time(tab, time)
   tab

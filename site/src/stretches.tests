@@ -1,12 +1,11 @@
 import test_tabs { css, wait }
-import ./reading {
-  number_in, play_one_peek, review_lines, start_box, wait_for_report, wait_for_time,
-}
+import ./helpers/playing { pause_at, play_one_peek, start_day, wait_for_report, wait_for_time }
+import ./helpers/reading { number_in, review_lines }
 
 with test_tabs
 
 test "a day with no peeks has one stretch, and then the rounding" {
-  tab = start_box(1)
+  tab = start_day(speed: :fast)
   wait_for_report(tab)
   expect review_lines(tab)
     == ["12:00 to 19:00 137.2 Erwin would have peeked at 12:15.", "Rounding 0.8"]
@@ -17,7 +16,7 @@ test "a peek cuts the day in two, and only the second stretch goes by what it fo
     (false, "13:00 to 19:00 87.9 Erwin would have peeked at 13:05."),
     (true, "13:00 to 19:00 22.9 Erwin would have peeked at 15:00."),
   )
-  tab = start_box(1)
+  tab = start_day(speed: :fast)
   play_one_peek(tab, finds_awake)
   expect review_lines(tab)
     == ["12:00 to 13:00 9.1 Erwin would have peeked at 12:15.", second, "Rounding 0.0"]
@@ -25,9 +24,8 @@ test "a peek cuts the day in two, and only the second stretch goes by what it fo
 }
 
 test "four peeks at one instant make five stretches, and the last has no peeks left" {
-  tab = start_box(3)
-  wait_for_time(tab, "9:30")
-  tab.press("p")
+  tab = start_day(box: 3, speed: :fast)
+  pause_at(tab, "9:30")
   for _ in 0..4 { tab.press("space") }
   tab.press("p")
   wait_for_report(tab)
@@ -46,7 +44,7 @@ test "four peeks at one instant make five stretches, and the last has no peeks l
 
 // The pause lets the ignored 0.4 seconds pass.
 test "a cost and the rounding can be negative" {
-  tab = start_box(4)
+  tab = start_day(box: 4, speed: :fast)
   tab.press("p")
   wait(1s)
   tab.press("p")
@@ -61,7 +59,7 @@ test "a cost and the rounding can be negative" {
 }
 
 test "the longest review has every line, and they add up to the gap in the report" {
-  tab = start_box(2)
+  tab = start_day(box: 2, speed: :fast)
   for _ in 0..18 {
     wait(650ms)
     tab.press("space")
@@ -75,9 +73,7 @@ test "the longest review has every line, and they add up to the gap in the repor
 }
 
 test "a day of Erwin's own costs nothing, and no stretch is named or marked" {
-  tab = start_box(3)
-  tab.press("r")
-  tab.press_in("Show me how", "enter")
+  tab = start_day(box: 3, watcher: :erwin, speed: :fast)
   wait_for_report(tab)
   costs = tab.texts(css(".stretches .cost"))
   expect costs.size > 2 and costs[..costs.size - 1].all(cost => cost == "0.0")

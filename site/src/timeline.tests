@@ -1,9 +1,7 @@
 import test_tabs { BrowserTab, css, wait }
 import ./clock { at }
-import ./reading {
-  arrow_degrees, attribute_of, awake_percent, number_in, open_quietly, start_box, start_day,
-  wait_for_report, wait_for_time,
-}
+import ./helpers/playing { box_tab, open_page, pause_at, start_day, wait_for_report, wait_for_time }
+import ./helpers/reading { arrow_degrees, attribute_of, awake_percent, number_in }
 
 with test_tabs
 
@@ -18,14 +16,13 @@ fn y_at(tab: BrowserTab, line: Str, tick: Tick) -> F64? {
 }
 
 test "left alone, Mochi is forecast to be awake at 15:00 and asleep again at dinner" {
-  tab = open_quietly()
+  tab = open_page()
   heights = [12, 13, 15, 18].map(hour => y_at(tab, ".forecast", at(hour)) else -1.0)
   expect heights == [1000.0, 750.0, 0.0, 1000.0]
 }
 
 test "the line is solid up to now, and a forecast after that" {
-  tab = open_quietly()
-  tab.click("Start the day")
+  tab = start_day(frame_rate: 60)
   wait(4575ms)
   expect tab.texts(css("time")) == ["13:31"]
   expect y_at(tab, ".history", at(13)) == 750.0 and y_at(tab, ".forecast", at(13)) is none
@@ -34,8 +31,7 @@ test "the line is solid up to now, and a forecast after that" {
 
 test "a peek redraws the forecast from its answer, and leaves the history as it was" {
   set_time_limit(120s)
-  tab = open_quietly()
-  tab.click("Start the day")
+  tab = start_day(frame_rate: 60)
   wait(4500ms)
   tab.click("Peek")
 
@@ -60,7 +56,7 @@ test "the wave jumps at the tick of a peek, and not before it" {
 // Unwatched, the nap averages half, and dinner averages sin² of at most 15°, which is 2%.
 test "each appointment shows its points once it has begun" {
   set_time_limit(120s)
-  tab = open_quietly()
+  tab = open_page()
   expect tab.count(css(".booking b")) == 0
   tab.press_in("Start the day", "enter")
   wait(10s)
@@ -70,7 +66,7 @@ test "each appointment shows its points once it has begun" {
 }
 
 test "appointments are drawn at their times" {
-  tab = open_quietly()
+  tab = open_page()
   lane = tab.bounding_box(css(".lane"))
   dinner = tab.bounding_box(css(".booking.awake"))
   hour = lane.width / 7.0
@@ -79,12 +75,9 @@ test "appointments are drawn at their times" {
 
 // The cats turn 60°, 90° and 120° an hour. The points are averages of sin² or cos², by calculus.
 test "each of three lanes has its own cat's wave and points" {
-  tab = open_quietly()
-  tab.set_frame_rate(20)
-  tab.click(css("[role=tab]:nth-child(6)"))
+  tab = open_page(box: 6, speed: :fast)
   lanes = [1, 2, 3].map(number => ".lane:nth-child({number})")
   expect lanes.map(lane => y_at(tab, "{lane} .forecast", at(9)) else -1.0) == [750.0, 500.0, 250.0]
-  tab.click("2×")
   tab.click("Start the day")
   wait(19s)
   expect lanes.map(lane => y_at(tab, "{lane} .history", at(9)) else -1.0) == [750.0, 500.0, 250.0]
@@ -94,8 +87,7 @@ test "each of three lanes has its own cat's wave and points" {
 
 test "a peek's mark stays at its time, while the wave's tip moves on" {
   set_time_limit(120s)
-  tab = open_quietly()
-  tab.click("Start the day")
+  tab = start_day(frame_rate: 60)
   wait(3s)
   tab.click("Peek")
   wait(3s)
@@ -111,7 +103,7 @@ test "a peek's mark stays at its time, while the wave's tip moves on" {
 
 test "the costliest stretch is marked at its times, for as long as the report is shown" {
   set_time_limit(120s)
-  tab = start_box(1)
+  tab = start_day(speed: :fast)
   wait_for_time(tab, "13:00")
   tab.press("space")
   expect tab.count(css(".costly")) == 0
@@ -125,9 +117,9 @@ test "the costliest stretch is marked at its times, for as long as the report is
 }
 
 test "the page says how long each cat's arrow takes to go round" {
-  tab = open_quietly()
+  tab = open_page()
   expect tab.texts(css(".rates span")) == ["Mochi's arrow goes round in 6 hours."]
-  tab.click(css("[role=tab]:nth-child(6)"))
+  tab.click(box_tab(6))
   expect tab.texts(css(".rates span")) == [
     "Mochi's arrow goes round in 6 hours.",
     "Pepper's arrow goes round in 4 hours.",
@@ -138,9 +130,8 @@ test "the page says how long each cat's arrow takes to go round" {
 // At 8:40 the clock is between two hours, and the first appointments have their points.
 test "no label is over a wave or another label, and the clock is over no hour" {
   set_time_limit(120s)
-  tab = start_box(6)
-  wait_for_time(tab, "8:40")
-  tab.press("p")
+  tab = start_day(box: 6, speed: :fast)
+  pause_at(tab, "8:40")
   for width in [1280, 360] {
     tab.resize(width, 800)
     (labels, clock) = (tab.bounding_boxes(css(".booking p")), tab.bounding_box(css("time")))

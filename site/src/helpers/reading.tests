@@ -1,0 +1,29 @@
+// Ways for page tests to read the page back.
+import test_tabs { BrowserTab, css }
+
+// The number that a text begins with, after any sign, as in "37% awake" or "−12".
+pub fn number_in(text: Str) -> F64 {
+  plain = text.replace("−", "-").replace("%", " ").replace(")", " ")
+  plain.cut(' ').0.to_float() else panic("\"{text}\" doesn't begin with a number")
+}
+
+pub fn attribute_of(tab: BrowserTab, selector: Str, name: Str) -> Text {
+  tab.attribute(css(selector), name) else panic("{selector} has no {name}")
+}
+
+// How far a cat's arrow is drawn from straight down, in degrees.
+pub fn arrow_degrees(tab: BrowserTab, cat: Str) -> F64 {
+  transform = attribute_of(tab, "[aria-label={cat}] .arrow", "transform")
+  number_in(transform.replace("rotate(", ""))
+}
+
+pub fn awake_percent(tab: BrowserTab, cat: Str) -> F64 {
+  number_in(tab.texts(css("[aria-label={cat}] .chance.awake"))[0])
+}
+
+pub fn peeks_left(tab: BrowserTab) -> F64 { number_in(tab.texts(css(".allowance p"))[0]) }
+
+// Each line of the review, without its buttons.
+pub fn review_lines(tab: BrowserTab) -> List<Text> {
+  tab.texts(css(".stretches tbody tr")).map(line => line.cut_text(" Try again").0)
+}
