@@ -1,6 +1,6 @@
 import test_tabs { BrowserTab, css, wait }
-import ./helpers/playing { open_page, pause_at, start_day }
-import ./helpers/reading { arrow_degrees, awake_percent, peeks_left }
+import ./helpers/playing { open_page, pause_at, press_mouse, press_twice, start_day }
+import ./helpers/reading { arrow_degrees, awake_percent, peeks_left, time_shown }
 
 with test_tabs
 
@@ -120,7 +120,7 @@ test "starting over gives back the peeks and the morning" {
   if each(true, false) { tab.click("Start over") } else { tab.press("r") }
   wait(1s)
   expect peeks_left(tab) == 14.0 and awake_percent(tab, "Mochi") == 0.0
-  expect tab.texts(css("time")) == ["12:00"] and tab.is_focused("Start the day")
+  expect time_shown(tab) == "12:00" and tab.is_focused("Start the day")
 }
 
 // Enter sends a click with no count, as a screen reader does.
@@ -163,19 +163,6 @@ test "no button but Peek spends a peek when it's double-clicked" {
   expect tab.is_visible("Start the day")
 }
 
-// Presses a key twice, or else the pointer where it is, as quickly as in a double click.
-fn press_twice(tab: BrowserTab, key: Str?) {
-  for pause in [0ms, 200ms] {
-    wait(pause)
-    if key is some(name) {
-      tab.press(name)
-    } else {
-      tab.pointer_down()
-      tab.pointer_up()
-    }
-  }
-}
-
 type WayOut = click_button | space_on_button | click_over_box | click_over_peek_button
 
 test "however the help is closed, doing that twice spends no peek, and a later press spends one" {
@@ -195,7 +182,12 @@ test "however the help is closed, doing that twice spends no peek, and a later p
   wait(1s)
   if way == :click_button { tab.hover("Back to the cats") }
   if way == :space_on_button { tab.focus("Back to the cats") }
-  press_twice(tab, if way == :space_on_button { "space" } else { none })
+  press_twice(200ms, () => if way == :space_on_button {
+    tab.press("space")
+  } else {
+    press_mouse(tab)
+  })
+
   expect tab.count(css("dialog")) == 0 and peeks_left(tab) == 14.0
   wait(220ms)
   tab.press("space")

@@ -1,6 +1,8 @@
 import test_tabs { BrowserTab, becomes_true, css, wait }
 import ./helpers/playing { open_page, start_day }
-import ./helpers/reading { arrow_degrees, attribute_of, awake_percent, number_in, peeks_left }
+import ./helpers/reading {
+  arrow_degrees, attribute_of, awake_percent, number_in, odds_earned, peeks_left, saved_stars,
+}
 
 with test_tabs
 
@@ -8,8 +10,8 @@ test "Erwin peeks by himself, earns his benchmark, and wins the player no stars"
   tab = start_day(watcher: :erwin)
   wait(24s)
   expect tab.is_visible("That's how Erwin does it.") and tab.count(css(".peeks tbody tr")) > 5
-  expect number_in(tab.texts(css(".earned dd"))[0]).is_near(190.0, 1.0)
-  expect attribute_of(tab, "[aria-selected=true] .stars", "aria-label") == "0 of 3 stars"
+  expect odds_earned(tab).is_near(190.0, 1.0)
+  expect saved_stars(tab, 1) == "0 of 3 stars"
 }
 
 test "the player can't spend Erwin's peeks, and he doesn't spend the player's" {

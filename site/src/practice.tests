@@ -1,21 +1,13 @@
-import test_tabs { BrowserTab, css, wait }
-import ./helpers/playing { play_one_peek, start_day, wait_for_report, wait_for_time }
-import ./helpers/reading { attribute_of, number_in, peeks_left, review_lines }
+import test_tabs { css, wait }
+import ./helpers/playing {
+  peek_at, play_one_peek, press_at, press_twice, start_day, try_again_button, wait_for_report,
+  watch_erwin_button,
+}
+import ./helpers/reading {
+  is_marked_as_practice, odds_earned, peeks_left, review_lines, saved_stars, time_shown,
+}
 
 with test_tabs
-
-// A stretch's buttons in the notebook, counting from 1.
-fn try_again(stretch: Int) -> Text { css(".stretches tr:nth-child({stretch}) button:first-child") }
-
-fn watch_erwin(stretch: Int) -> Text { css(".stretches tr:nth-child({stretch}) button:last-child") }
-
-fn is_marked_as_practice(tab: BrowserTab) -> Bool {
-  tab.count(css(".practice")) == 1 or tab.is_visible("That was a practice day.")
-}
-
-fn saved_stars(tab: BrowserTab) -> Text {
-  attribute_of(tab, "[aria-selected=true] .stars", "aria-label")
-}
 
 test "trying again returns to the moment, paused, and the same play gives the same report" {
   set_time_limit(120s)
@@ -23,9 +15,9 @@ test "trying again returns to the moment, paused, and the same play gives the sa
   play_one_peek(tab, false)
   review = review_lines(tab)
   wait(1100ms)
-  tab.click(each(try_again(2), css(".report button", text: "Try again from here")))
+  tab.click(each(try_again_button(2), css(".report button", text: "Try again from here")))
   wait(2s)
-  expect tab.texts(css("time")) == ["13:00"] and tab.is_visible("Resume")
+  expect time_shown(tab) == "13:00" and tab.is_visible("Resume")
   expect is_marked_as_practice(tab) and peeks_left(tab) == 13.0
   expect tab.texts(css(".chance")) == ["0% awake", "100% asleep"]
   expect tab.texts(css(".tally dd")) == ["30 / 200", "+11"]
@@ -35,8 +27,8 @@ test "trying again returns to the moment, paused, and the same play gives the sa
   expect is_marked_as_practice(tab)
 
   // The first stretch is still there to go back to.
-  tab.press_in(try_again(1), "enter")
-  expect tab.texts(css("time")) == ["12:00"] and peeks_left(tab) == 14.0
+  tab.press_in(try_again_button(1), "enter")
+  expect time_shown(tab) == "12:00" and peeks_left(tab) == 14.0
   expect tab.texts(css(".tally dd")) == ["0 / 200", "0"] and is_marked_as_practice(tab)
 }
 
@@ -44,8 +36,8 @@ test "Erwin plays on at once from a stretch's start, and the report covers the w
   set_time_limit(120s)
   tab = start_day(speed: :fast)
   play_one_peek(tab, false)
-  tab.press_in(watch_erwin(2), "enter")
-  expect tab.texts(css("time")) == ["13:00"] and tab.is_visible("Pause")
+  tab.press_in(watch_erwin_button(2), "enter")
+  expect time_shown(tab) == "13:00" and tab.is_visible("Pause")
   expect is_marked_as_practice(tab)
   wait_for_report(tab)
   lines = review_lines(tab)
@@ -53,11 +45,11 @@ test "Erwin plays on at once from a stretch's start, and the report covers the w
   expect lines[1] == "13:00 to 13:05 0.0 Erwin would have peeked at 13:05."
   costs = tab.texts(css(".stretches .cost"))
   expect costs[1..costs.size - 1].all(cost => cost == "0.0")
-  expect number_in(tab.texts(css(".earned dd"))[0]).is_near(180.0, 1.0)
-  expect is_marked_as_practice(tab) and saved_stars(tab) == "0 of 3 stars"
+  expect odds_earned(tab).is_near(180.0, 1.0)
+  expect is_marked_as_practice(tab) and saved_stars(tab, 1) == "0 of 3 stars"
 
   // Taking over from him leaves none of his peeks planned.
-  tab.press_in(try_again(2), "enter")
+  tab.press_in(try_again_button(2), "enter")
   tab.press("p")
   wait(1s)
   expect peeks_left(tab) == 13.0 and tab.is_visible("Peek")
@@ -70,10 +62,9 @@ test "practice shows no stars and saves none, though the same day wins two after
   wait_for_report(tab)
   saved = tab.stored(:local, "watched-cat-progress")
   loop {
-    tab.press_in(try_again(1), "enter")
+    tab.press_in(try_again_button(1), "enter")
     tab.press("p")
-    wait_for_time(tab, "13:00")
-    tab.press("space")
+    peek_at(tab, "13:00")
     wait_for_report(tab)
     if tab.has_text(css(".peeks"), "Mochi awake") { break }
   }
@@ -83,7 +74,7 @@ test "practice shows no stars and saves none, though the same day wins two after
   expect tab.stored(:local, "watched-cat-progress") == saved
   if each(true, false) {
     tab.reload()
-    expect saved_stars(tab) == "0 of 3 stars"
+    expect saved_stars(tab, 1) == "0 of 3 stars"
     return
   }
 
@@ -92,7 +83,7 @@ test "practice shows no stars and saves none, though the same day wins two after
   play_one_peek(tab, true)
   expect tab.count(css(".report .stars, .star-mark")) == 4 and not is_marked_as_practice(tab)
   tab.reload()
-  expect saved_stars(tab) == "2 of 3 stars"
+  expect saved_stars(tab, 1) == "2 of 3 stars"
 }
 
 test "each of several stretches at one instant goes back to its own number of peeks" {
@@ -103,23 +94,22 @@ test "each of several stretches at one instant goes back to its own number of pe
   for _ in 0..4 { tab.press("space") }
   tab.press("p")
   wait_for_report(tab)
-  expect tab.count(css(".stretches button")) == 8 and tab.count(try_again(5)) == 0
+  expect tab.count(css(".stretches button")) == 8 and tab.count(try_again_button(5)) == 0
   stretch = each(1, 2, 4)
-  tab.press_in(try_again(stretch), "space")
-  expect tab.texts(css("time")) == ["8:00"] and peeks_left(tab) == F64(5 - stretch)
+  tab.press_in(try_again_button(stretch), "space")
+  expect time_shown(tab) == "8:00" and peeks_left(tab) == F64(5 - stretch)
 }
 
 test "every way out of practice gives an ordinary day from its opening" {
   set_time_limit(120s)
   (way_in, is_finished, way_out) = each(
-    (try_again(2), false, "Start over"),
-    (watch_erwin(2), false, "Erwin is watching. My turn!"),
-    (watch_erwin(2), true, "My turn"),
-    (try_again(2), true, "Watch Erwin"),
+    (try_again_button(2), false, "Start over"),
+    (watch_erwin_button(2), false, "Erwin is watching. My turn!"),
+    (watch_erwin_button(2), true, "My turn"),
+    (try_again_button(2), true, "Watch Erwin"),
   )
   tab = start_day(speed: :fast)
-  wait_for_time(tab, "18:00")
-  tab.press("space")
+  peek_at(tab, "18:00")
   wait_for_report(tab)
   tab.press_in(way_in, "enter")
   if tab.is_visible("Resume") { tab.press("p") }
@@ -127,17 +117,16 @@ test "every way out of practice gives an ordinary day from its opening" {
   expect is_marked_as_practice(tab)
   tab.press_in(way_out, "enter")
   expect not is_marked_as_practice(tab)
-  expect tab.texts(css("time")) == ["12:00"] and peeks_left(tab) == 14.0
+  expect time_shown(tab) == "12:00" and peeks_left(tab) == 14.0
 }
 
 test "a key that's pressed twice goes back, and does nothing else" {
   set_time_limit(120s)
-  (button, key) = (each(try_again(1), watch_erwin(1)), each("space", "enter"))
+  (button, key) = (each(try_again_button(1), watch_erwin_button(1)), each("space", "enter"))
   tab = start_day(speed: :fast)
   wait_for_report(tab)
-  tab.press_in(button, key)
-  wait(100ms)
-  tab.press(key)
+  tab.focus(button)
+  press_twice(100ms, () => tab.press(key))
   expect is_marked_as_practice(tab) and peeks_left(tab) == 14.0
 }
 
@@ -146,7 +135,9 @@ test "Tab goes from the report to each way back, and going back leaves the focus
   tab = start_day(speed: :fast)
   wait_for_report(tab)
   tab.focus("Next box")
-  for stop in [css(".costliest button"), css(".stretches"), try_again(1), watch_erwin(1)] {
+  for stop in [
+    css(".costliest button"), css(".stretches"), try_again_button(1), watch_erwin_button(1),
+  ] {
     tab.press("tab")
     expect tab.is_focused(stop)
   }
@@ -160,7 +151,7 @@ test "Tab goes from the report to each way back, and going back leaves the focus
 test "a double click goes back, and spends no peek" {
   set_time_limit(180s)
   (button, width) =
-    each((css(".costliest button"), 1280), (try_again(1), 360), (watch_erwin(1), 360))
+    each((css(".costliest button"), 1280), (try_again_button(1), 360), (watch_erwin_button(1), 360))
   tab = start_day(speed: :fast)
   wait_for_report(tab)
   tab.resize(width, 700)
@@ -175,13 +166,11 @@ test "the notebook's buttons take no press in their first second, and then they 
   tab = start_day(speed: :fast)
   tab.resize(1280, 1000)
   wait_for_report(tab)
-  notebook = tab.bounding_box(css(".notebook"))
   buttons = tab.bounding_boxes(css(".notebook .stretches button"))
   for (pause, takes_it) in [(0ms, false), (800ms, false), (550ms, true)] {
     wait(pause)
     for button in buttons {
-      tab.finger_down(css(".notebook"), button.x + 20.0 - notebook.x, button.y + 10.0 - notebook.y)
-      tab.finger_up()
+      press_at(tab, (button.x + 20.0, button.y + 10.0), is_finger: true)
       expect is_marked_as_practice(tab) == takes_it
       if takes_it { return }
     }
@@ -197,7 +186,7 @@ test "on a small phone, a tap far down the notebook brings the box back into vie
   wait_for_report(tab)
   wait(1100ms)
   expect not tab.overflows_horizontally(css("html, .stretches"))
-  tab.tap(each(try_again(6), watch_erwin(6)))
+  tab.tap(each(try_again_button(6), watch_erwin_button(6)))
   wait(100ms)
   (stage, controls) = (tab.bounding_box(css(".stage")), tab.bounding_box(css(".controls")))
   expect stage.y >= -1.0 and stage.y + stage.height <= controls.y + 1.0

@@ -1,7 +1,7 @@
 import test_tabs { BrowserTab, css, role, wait }
 import ./game { Watcher }
-import ./helpers/playing { start_day, wait_for_report, wait_for_time }
-import ./helpers/reading { attribute_of, awake_percent, number_in }
+import ./helpers/playing { peek_at, press_at, press_mouse, spot_in, start_day, wait_for_report }
+import ./helpers/reading { awake_percent, number_in, saved_stars, stars_in_report, time_shown }
 
 with test_tabs
 
@@ -57,8 +57,7 @@ test "a gamble earns its average, and the rest of the score is luck" {
 // These are the two days in round.tests. Going by the score, either would win one star.
 test "the tally has the score, while the stars that are shown and saved go by the odds earned" {
   tab = start_day()
-  wait_for_time(tab, "13:00")
-  tab.press("space")
+  peek_at(tab, "13:00")
   (earned, luck, score, stars) = if awake_percent(tab, "Mochi") == 100.0 {
     ("158", "−34", "124", "2 of 3 stars")
   } else {
@@ -68,8 +67,8 @@ test "the tally has the score, while the stars that are shown and saved go by th
   wait(19s)
   expect tab.texts(css(".report dd")) == [earned, luck, score]
   expect tab.texts(css(".tally dd")) == ["{score} / 200", luck]
-  expect attribute_of(tab, ".report .stars", "aria-label") == stars
-  expect attribute_of(tab, "[aria-selected=true] .stars", "aria-label") == stars
+  expect stars_in_report(tab) == stars
+  expect saved_stars(tab, 1) == stars
 }
 
 test "the notebook has each peek as it was displayed, and its luck adds up to the day's" {
@@ -79,7 +78,7 @@ test "the notebook has each peek as it was displayed, and its luck adds up to th
   for number in 1..=5 {
     wait(2500ms)
     tab.click("Pause")
-    (time, before) = (tab.texts(css("time"))[0], awake_percent(tab, "Mochi"))
+    (time, before) = (time_shown(tab), awake_percent(tab, "Mochi"))
     tab.click("Peek")
     (found, chance) = if awake_percent(tab, "Mochi") == 100.0 {
       ("awake", before)
@@ -133,21 +132,8 @@ test "a press on a cat's box that comes just too late doesn't dismiss the report
   tab.resize(360, 700)
   tab.point_at(css("[aria-label=Fizz] .box"), 40.0, 15.0)
   wait_for_report(tab)
-  tab.pointer_down()
-  tab.pointer_up()
+  press_mouse(tab)
   expect tab.is_visible("Herding cats") and tab.is_visible("Odds earned")
-}
-
-// Presses a point of the report, whatever is there.
-fn press_report_at(tab: BrowserTab, x: F64, y: F64, is_finger: Bool) {
-  if is_finger {
-    tab.finger_down(css(".report"), x, y)
-    tab.finger_up()
-  } else {
-    tab.point_at(css(".report"), x, y)
-    tab.pointer_down()
-    tab.pointer_up()
-  }
 }
 
 // It finds the controls for itself, so it covers any that are added.
@@ -157,20 +143,19 @@ test "no control on a report takes a press in its first second, and then they do
   tab = start_day(watcher: watcher, speed: :fast)
   if is_finger { tab.resize(360, 700) }
   wait_for_report(tab)
-  report = tab.bounding_box(css(".report"))
-  middles = tab.bounding_boxes(css(".report :is(a, button, input, select)"))
-    .map(box => (box.x + box.width / 2.0 - report.x, box.y + box.height / 2.0 - report.y))
+  middles =
+    tab.bounding_boxes(css(".report :is(a, button, input, select)")).map(box => spot_in(box))
   for pause in [0ms, 800ms] {
     wait(pause)
-    for (x, y) in middles {
-      press_report_at(tab, x, y, is_finger)
+    for middle in middles {
+      press_at(tab, middle, is_finger: is_finger)
       expect tab.is_focused(role(:region, "The day's report"))
     }
   }
 
   // Stet would take a tap within half a second of the last one for the rest of a double tap.
   wait(550ms)
-  press_report_at(tab, middles[0].0, middles[0].1, is_finger)
+  press_at(tab, middles[0], is_finger: is_finger)
   expect tab.is_visible("Start the day")
 }
 

@@ -1,5 +1,5 @@
 import test_tabs { BoundingBox, BrowserTab, css, wait }
-import ./helpers/playing { start_day, wait_for_report, wait_for_time }
+import ./helpers/playing { peek_at, start_day, wait_for_report }
 import ./helpers/reading { number_in }
 import ./strays { Seeds }
 
@@ -53,8 +53,7 @@ fn play_for_luck(tab: BrowserTab, time: Str, luck: Str) {
     wait(500ms)
     for _ in 0..13 { tab.press("space") }
     tab.press("p")
-    wait_for_time(tab, time)
-    tab.press("space")
+    peek_at(tab, time)
     if tab.texts(css(".tally .luck dd")) == [luck] { break }
     tab.press("r")
     tab.press_in("Start the day", "enter")

@@ -1,34 +1,28 @@
 import test_tabs { BrowserTab, css, wait }
-import ./helpers/playing { open_page, press_at, start_day, wait_for_report, wait_for_time }
-import ./helpers/reading { peeks_left }
+import ./helpers/playing {
+  open_page, peek_at, press_at, press_twice, spot_in, start_day, wait_for_report,
+  watch_erwin_button,
+}
+import ./helpers/reading { peeks_left, time_shown }
 
 with test_tabs
-
-// `across` is 0 at the target's left end, and 1 at its right.
-fn press_twice(tab: BrowserTab, target: Str, across: F64, is_finger: Bool) {
-  box = tab.bounding_box(target)
-  for pause in [0ms, 150ms] {
-    wait(pause)
-    press_at(tab, box.x + across * box.width, box.y + box.height / 2.0, is_finger: is_finger)
-  }
-}
 
 // The button gives way to Start over at 630 px down, and to "My turn!" at 720.
 test "two presses on Watch Erwin from here leave him playing on, and a later Pause pauses him" {
   set_time_limit(120s)
   (down, is_finger) = each((630.0, false), (630.0, true), (720.0, false))
-  button = css(".stretches tr:nth-child(2) button:last-child")
+  button = watch_erwin_button(2)
   tab = start_day(speed: :fast)
   tab.resize(390, 800)
-  wait_for_time(tab, "13:00")
-  tab.press("space")
+  peek_at(tab, "13:00")
   wait_for_report(tab)
   wait(1s)
   tab.scroll_by(css(".report"), 0.0, tab.bounding_box(button).y - down)
   expect tab.bounding_box(button).y.is_near(down, 1.0)
-  press_twice(tab, button, 0.95, is_finger)
+  spot = spot_in(tab.bounding_box(button), across: 0.95)
+  press_twice(150ms, () => press_at(tab, spot, is_finger: is_finger))
   expect tab.is_visible("Erwin is watching. My turn!") and tab.count(css(".practice")) == 1
-  expect "13:00" < tab.texts(css("time"))[0] < "13:30" and peeks_left(tab) <= 13.0
+  expect "13:00" < time_shown(tab) < "13:30" and peeks_left(tab) <= 13.0
   wait(1s)
   tab.click("Pause")
   expect tab.is_visible("Resume")
@@ -36,22 +30,26 @@ test "two presses on Watch Erwin from here leave him playing on, and a later Pau
 
 test "two presses on Show me how leave Erwin playing" {
   tab = open_page()
-  press_twice(tab, "Show me how", each(0.5, 0.95), each(false, true))
+  (spot, is_finger) =
+    (spot_in(tab.bounding_box("Show me how"), across: each(0.5, 0.95)), each(false, true))
+  press_twice(150ms, () => press_at(tab, spot, is_finger: is_finger))
   expect tab.is_visible("Erwin is watching. My turn!") and tab.is_visible("Pause")
 }
 
 test "two presses on Start over leave the day waiting to start" {
   tab = start_day()
   wait(1s)
-  press_twice(tab, "Start over", 0.5, each(false, true))
-  expect tab.is_visible("Start the day") and tab.texts(css("time")) == ["12:00"]
+  (spot, is_finger) = (spot_in(tab.bounding_box("Start over")), each(false, true))
+  press_twice(150ms, () => press_at(tab, spot, is_finger: is_finger))
+  expect tab.is_visible("Start the day") and time_shown(tab) == "12:00"
 }
 
 test "quick presses on Peek, on the cats, or on Pause and Resume, each count" {
   (target, left) = each(("Peek", 12.0), (css(".stage"), 12.0), ("Pause", 14.0))
   tab = start_day()
   wait(1s)
-  press_twice(tab, target, 0.5, each(false, true))
+  (spot, is_finger) = (spot_in(tab.bounding_box(target)), each(false, true))
+  press_twice(150ms, () => press_at(tab, spot, is_finger: is_finger))
   expect peeks_left(tab) == left and tab.is_visible("Pause")
 }
 
@@ -75,7 +73,7 @@ test "a quick press counts if it's somewhere else, or on a neighbor that was alr
   tab.click("Start the day")
   tab.click("Pause")
   border = tab.bounding_box("2×")
-  for offset in [-8.0, 8.0] { press_at(tab, border.x + offset, border.y + 10.0) }
+  for offset in [-8.0, 8.0] { press_at(tab, (border.x + offset, border.y + 10.0)) }
   expect tab.is_visible("Resume") and tab.attribute("2×", "aria-pressed") == "true"
 }
 
@@ -83,11 +81,8 @@ test "two presses outside the help close it, and don't reach the button behind" 
   tab = start_day()
   button = tab.bounding_box("Start over")
   tab.press_in("How it works", "enter")
-  for pause in [1s, 150ms] {
-    wait(pause)
-    press_at(tab, button.x + 10.0, button.y + 10.0)
-  }
-
+  wait(1s)
+  press_twice(150ms, () => press_at(tab, (button.x + 10.0, button.y + 10.0)))
   expect tab.count(css("dialog")) == 0 and tab.is_visible("Resume")
 }
 
@@ -125,10 +120,10 @@ test "on every screen, a second press does nothing unless its control has stayed
     scrolled = max(box.y + box.height - F64(height), 0.0)
     if scrolled > 0.0 { tab.scroll_by(css("html"), 0.0, scrolled) }
     (x, y) = (box.x + 0.8 * box.width, box.y + box.height / 2.0 - scrolled)
-    press_at(tab, x, y)
+    press_at(tab, (x, y))
     after_one = what_shows(tab)
     wait(300ms)
-    press_at(tab, x - 3.0, y + 3.0)
+    press_at(tab, (x - 3.0, y + 3.0))
     is_meant_twice = labels[index] is "Peek" | "Pause"
     expect (what_shows(tab) != after_one) == is_meant_twice
     tab.close()

@@ -1,12 +1,10 @@
 import test_tabs { BrowserTab, css, wait }
-import ./helpers/playing { box_tab, open_page, start_day, wait_for_time }
-import ./helpers/reading { arrow_degrees, attribute_of, awake_percent, peeks_left }
+import ./helpers/playing { box_tab, open_page, peek_at, start_day, wait_for_time }
+import ./helpers/reading {
+  arrow_degrees, attribute_of, awake_percent, peeks_left, saved_stars, stars_in_report, time_shown,
+}
 
 with test_tabs
-
-fn stars_on(tab: BrowserTab, number: Int) -> Text {
-  attribute_of(tab, "[role=tab]:nth-child({number}) .stars", "aria-label")
-}
 
 // Mochi turns 20° a second, Pepper 30° and Fizz 40°.
 test "the last box has three cats at three rates, and one peek snaps them all" {
@@ -59,6 +57,8 @@ test "choosing another box abandons the day, but choosing the same one doesn't" 
   expect peeks_left(tab) == 13.0
   tab.click(box_tab(3))
   wait(1s)
+  expect tab.attribute(box_tab(3), "aria-selected") == "true"
+    and tab.count(css("[aria-selected=true]")) == 1
   expect tab.is_visible("Short rations") and tab.is_visible("Start the day")
   expect peeks_left(tab) == 4.0 and arrow_degrees(tab, "Fizz") == 0.0
 }
@@ -76,17 +76,19 @@ fn play_sensibly(tab: BrowserTab) {
 test "following the tip wins stars, which outlast a worse day and a reload" {
   tab = start_day()
   play_sensibly(tab)
-  won = attribute_of(tab, ".report .stars", "aria-label")
-  expect won != "0 of 3 stars" and stars_on(tab, 1) == won and stars_on(tab, 2) == "0 of 3 stars"
+  won = stars_in_report(tab)
+  expect won != "0 of 3 stars"
+    and saved_stars(tab, 1) == won
+    and saved_stars(tab, 2) == "0 of 3 stars"
 
   tab.click("Play again")
   tab.click("Start the day")
   wait(23s)
-  expect attribute_of(tab, ".report .stars", "aria-label") == "0 of 3 stars"
+  expect stars_in_report(tab) == "0 of 3 stars"
   tab.click("Next box")
   expect tab.is_visible("Second helpings") and tab.is_focused("Start the day")
   tab.reload()
-  expect stars_on(tab, 1) == won
+  expect saved_stars(tab, 1) == won
 }
 
 // In the third box, one peek at 10:00 earns one star, whichever way it falls. All its points are in
@@ -95,15 +97,14 @@ test "only a finished day wins stars, for its own box, and the other boxes keep 
   is_finished = each(true, false)
   tab = start_day(box: 3, speed: :fast)
   tab.store(:local, "watched-cat-progress", `{"stars":{"The watched pot":2,"The strays":3}}`)
-  wait_for_time(tab, "10:00")
-  tab.press("space")
+  peek_at(tab, "10:00")
   wait(13s)
-  expect tab.texts(css("time"))[0].starts_with("18:")
+  expect time_shown(tab).starts_with("18:")
   if not is_finished { tab.press("r") }
   wait(1s)
   tab.reload()
   for index, stars in [2, 0, if is_finished { 1 } else { 0 }, 0, 0, 0, 3] {
-    expect stars_on(tab, index + 1) == "{stars} of 3 stars"
+    expect saved_stars(tab, index + 1) == "{stars} of 3 stars"
   }
 }
 
@@ -112,12 +113,11 @@ test "a worse day that ends later in another tab doesn't take a star away" {
   better = start_day(box: 3, speed: :fast)
   wait(500ms)
   worse = start_day(box: 3, speed: :fast)
-  wait_for_time(better, "10:00")
-  better.press("space")
+  peek_at(better, "10:00")
   wait(16s)
-  expect attribute_of(worse, ".report .stars", "aria-label") == "0 of 3 stars"
+  expect stars_in_report(worse) == "0 of 3 stars"
   worse.reload()
-  expect stars_on(better, 3) == "1 of 3 stars" and stars_on(worse, 3) == "1 of 3 stars"
+  expect saved_stars(better, 3) == "1 of 3 stars" and saved_stars(worse, 3) == "1 of 3 stars"
 }
 
 test "saved progress that can't be read counts as none" {
@@ -126,7 +126,7 @@ test "saved progress that can't be read counts as none" {
     each((`{"stars":{"The watched pot":2}}`, 2), (`{"stars":{"The watched pot":9}}`, 0))
   tab.store(:local, "watched-cat-progress", saved)
   tab.reload()
-  expect stars_on(tab, 1) == "{stars} of 3 stars"
+  expect saved_stars(tab, 1) == "{stars} of 3 stars"
 }
 
 test "Play again keeps the same strays, and More strays brings others" {

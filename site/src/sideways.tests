@@ -1,5 +1,7 @@
 import test_tabs { BrowserTab, css, wait }
-import ./helpers/playing { open_page, start_day, wait_for_report, wait_for_time }
+import ./helpers/playing {
+  open_page, peek_at, start_day, try_again_button, wait_for_report, watch_erwin_button,
+}
 
 with test_tabs
 
@@ -67,13 +69,11 @@ test "on any screen that wide, every way from the report into a day leaves it in
   (box, late) = each((1, "18:56"), (4, "18:56"), (6, "19:56"))
   tab = start_day(box: box, speed: :fast, is_touch: true)
   tab.resize(667, 331)
-  wait_for_time(tab, late)
-  tab.press("space")
+  peek_at(tab, late)
   for index, (width, height) in screens {
     wait_for_report(tab)
     tab.resize(width, height)
-    button = if index % 2 == 0 { "first-child" } else { "last-child" }
-    tab.press_in(css(".stretches tr:nth-child(2) button:{button}"), "enter")
+    tab.press_in(if index % 2 == 0 { try_again_button(2) } else { watch_erwin_button(2) }, "enter")
     expect_day_in_view(tab, width, height)
     tab.press("s")
     wait(500ms)

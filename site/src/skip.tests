@@ -1,30 +1,22 @@
 import test_tabs { BrowserTab, becomes_true, css, wait }
 import ./game { Watcher }
-import ./helpers/playing { open_page, pause_at, start_day, wait_for_report, wait_for_time }
-import ./helpers/reading { arrow_degrees, attribute_of, awake_percent, number_in, peeks_left }
+import ./helpers/playing {
+  expect_to_stop_at, open_page, pause_at, peek_at, press_twice, start_day, try_again_button,
+  wait_for_report, wait_for_time,
+}
+import ./helpers/reading {
+  arrow_degrees, awake_percent, odds_earned, peeks_left, saved_stars, score_so_far, stars_in_report,
+  time_shown,
+}
 
 with test_tabs
-
-fn clock(tab: BrowserTab) -> Text { tab.texts(css("time"))[0] }
-
-fn score(tab: BrowserTab) -> F64 { number_in(tab.texts(css(".tally dd"))[0]) }
-
-fn saved_stars(tab: BrowserTab) -> Text {
-  attribute_of(tab, "[aria-selected=true] .stars", "aria-label")
-}
-
-fn expect_to_stop_at(tab: BrowserTab, time: Str) {
-  expect becomes_true(20s, () => tab.is_visible("Resume"))
-  wait(1s)
-  expect clock(tab) == time and tab.is_visible("Resume")
-}
 
 test "a paused day skips to the end of the nap, and spends no peek" {
   tab = start_day(speed: :fast)
   pause_at(tab, "14:58")
   if each(true, false) { tab.click("Skip") } else { tab.press("s") }
   expect_to_stop_at(tab, "15:00")
-  expect (awake_percent(tab, "Mochi"), peeks_left(tab), score(tab)) == (100.0, 14.0, 50.0)
+  expect (awake_percent(tab, "Mochi"), peeks_left(tab), score_so_far(tab)) == (100.0, 14.0, 50.0)
 }
 
 test "a running day skips to any cat's stop, and resumes at the speed that it had" {
@@ -33,7 +25,7 @@ test "a running day skips to any cat's stop, and resumes at the speed that it ha
   tab.press("s")
   expect_to_stop_at(tab, "10:30")
   expect tab.texts(css(".chance.awake")) == ["93% awake", "85% awake", "25% awake"]
-  expect score(tab) == 132.0 and tab.attribute("2×", "aria-pressed") == "true"
+  expect score_so_far(tab) == 132.0 and tab.attribute("2×", "aria-pressed") == "true"
   before = arrow_degrees(tab, "Mochi")
   tab.click("Resume")
   wait(1s)
@@ -62,7 +54,7 @@ test "from one stop, a skip goes to the next, and no further for a double click 
   }
 
   expect_to_stop_at(tab, "13:00")
-  expect (awake_percent(tab, "Fizz"), peeks_left(tab), score(tab)) == (75.0, 4.0, 91.0)
+  expect (awake_percent(tab, "Fizz"), peeks_left(tab), score_so_far(tab)) == (75.0, 4.0, 91.0)
 }
 
 test "a double click or tap skips once, even if that's over at once, and a later one skips again" {
@@ -72,9 +64,7 @@ test "a double click or tap skips once, even if that's over at once, and a later
   if each(true, false) {
     tab.double_click("Skip")
   } else {
-    tab.tap("Skip")
-    wait(300ms)
-    tab.tap("Skip")
+    press_twice(300ms, () => tab.tap("Skip"))
   }
 
   expect_to_stop_at(tab, "15:00")
@@ -86,11 +76,9 @@ test "S pressed twice skips once, and again a second later" {
   tab = start_day()
   pause_at(tab, "14:55")
   tab.set_frame_rate(60)
-  tab.press("s")
-  wait(each(100ms, 300ms))
-  tab.press("s")
+  press_twice(each(100ms, 300ms), () => tab.press("s"))
   expect_to_stop_at(tab, "15:00")
-  expect (awake_percent(tab, "Mochi"), peeks_left(tab), score(tab)) == (100.0, 14.0, 50.0)
+  expect (awake_percent(tab, "Mochi"), peeks_left(tab), score_so_far(tab)) == (100.0, 14.0, 50.0)
   tab.press("s")
   expect_to_stop_at(tab, "17:30")
   expect awake_percent(tab, "Mochi") == 7.0
@@ -101,7 +89,7 @@ test "however a key is hammered, it skips again just when 0.4 seconds have passe
   (watcher, key) = (each(Watcher.all), each("s", "enter"))
   (repeats, gap) = each((1, 390ms), (3, 120ms), (1, 410ms), (2, 210ms))
   tab = start_day(watcher: watcher, speed: :fast)
-  expect becomes_true(1m, () => clock(tab) >= "14:57")
+  expect becomes_true(1m, () => time_shown(tab) >= "14:57")
   if each(true, false) { tab.press("p") }
   tab.press_in("Skip", key)
   for _ in 0..repeats {
@@ -141,8 +129,7 @@ test "with no peeks left, a skip ends the day" {
 
 // Plays the first box from its opening with one peek, at 13:00, and skips its last two minutes.
 fn peek_once_and_skip_the_end(tab: BrowserTab) {
-  wait_for_time(tab, "13:00")
-  tab.press("space")
+  peek_at(tab, "13:00")
   pause_at(tab, "18:58")
   tab.press("s")
   wait_for_report(tab)
@@ -152,13 +139,12 @@ fn peek_once_and_skip_the_end(tab: BrowserTab) {
 test "a day that's skipped to its close wins and saves its stars, unless it's practice" {
   set_time_limit(180s)
   is_practice = each(false, true)
-  try_from_the_opening = css(".stretches tr:first-child button:first-child")
   tab = start_day(speed: :fast)
   wait_for_report(tab)
   loop {
-    tab.press_in(if is_practice { try_from_the_opening } else { "Play again" }, "enter")
+    tab.press_in(if is_practice { try_again_button(1) } else { "Play again" }, "enter")
     tab.press(if is_practice { "p" } else { "enter" })
-    expect saved_stars(tab) == "0 of 3 stars"
+    expect saved_stars(tab, 1) == "0 of 3 stars"
     peek_once_and_skip_the_end(tab)
     if tab.has_text(css(".peeks"), "Mochi awake") { break }
   }
@@ -167,11 +153,11 @@ test "a day that's skipped to its close wins and saves its stars, unless it's pr
   if is_practice {
     expect tab.count(css(".report .stars, .star-mark")) == 0
   } else {
-    expect attribute_of(tab, ".report .stars", "aria-label") == "2 of 3 stars"
+    expect stars_in_report(tab) == "2 of 3 stars"
   }
 
   tab.reload()
-  expect saved_stars(tab) == if is_practice { "0 of 3 stars" } else { "2 of 3 stars" }
+  expect saved_stars(tab, 1) == if is_practice { "0 of 3 stars" } else { "2 of 3 stars" }
 }
 
 // A stretch only costs 0.0 if it ends on the very mark that he had planned.
@@ -193,11 +179,11 @@ test "Erwin makes every peek and gives his own report, whether his day is skippe
   tab.press("s")
   wait_for_report(tab)
   expect tab.is_visible("That's how Erwin does it.")
-  expect number_in(tab.texts(css(".earned dd"))[0]).is_near(190.0, 1.0)
+  expect odds_earned(tab).is_near(190.0, 1.0)
   costs = tab.texts(css(".stretches .cost"))
   expect costs.size > 6 and costs[..costs.size - 1].all(cost => cost == "0.0")
   tab.reload()
-  expect saved_stars(tab) == "0 of 3 stars"
+  expect saved_stars(tab, 1) == "0 of 3 stars"
 }
 
 test "S changes nothing before the day or on its report" {
@@ -282,10 +268,10 @@ test "a skip that's interrupted is over, and the day then runs on past its stop"
     :start_over => tab.press("r")
   }
 
-  stopped = clock(tab)
+  stopped = time_shown(tab)
   wait(2s)
-  expect clock(tab) == stopped and stopped < "15:00"
+  expect time_shown(tab) == stopped and stopped < "15:00"
   tab.press_in(if stopped == "12:00" { "Start the day" } else { "Resume" }, "enter")
   wait(5s)
-  expect clock(tab) > "15:00" and tab.is_visible("Pause")
+  expect time_shown(tab) > "15:00" and tab.is_visible("Pause")
 }

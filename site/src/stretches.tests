@@ -1,6 +1,6 @@
 import test_tabs { css, wait }
-import ./helpers/playing { pause_at, play_one_peek, start_day, wait_for_report, wait_for_time }
-import ./helpers/reading { number_in, review_lines }
+import ./helpers/playing { pause_at, peek_at, play_one_peek, start_day, wait_for_report }
+import ./helpers/reading { number_in, odds_earned, review_lines }
 
 with test_tabs
 
@@ -48,8 +48,7 @@ test "a cost and the rounding can be negative" {
   tab.press("p")
   wait(1s)
   tab.press("p")
-  wait_for_time(tab, "10:08")
-  tab.press("space")
+  peek_at(tab, "10:08")
   wait_for_report(tab)
   expect review_lines(tab) == [
     "10:00 to 10:08 −1.5 Erwin would have peeked at 10:10.",
@@ -68,7 +67,7 @@ test "the longest review has every line, and they add up to the gap in the repor
   wait_for_report(tab)
   costs = tab.texts(css(".stretches .cost")).map(text => number_in(text))
   erwin = number_in(tab.texts(css(".benchmark.erwin"))[0].replace("Erwin, the expert: ", ""))
-  earned = number_in(tab.texts(css(".earned dd"))[0])
+  earned = odds_earned(tab)
   expect costs.size == 20 and costs.sum().is_near(erwin - earned, 0.001)
 }
 

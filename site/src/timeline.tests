@@ -1,7 +1,7 @@
 import test_tabs { BrowserTab, css, wait }
 import ./clock { at }
-import ./helpers/playing { box_tab, open_page, pause_at, start_day, wait_for_report, wait_for_time }
-import ./helpers/reading { arrow_degrees, attribute_of, awake_percent, number_in }
+import ./helpers/playing { box_tab, open_page, pause_at, peek_at, start_day, wait_for_report }
+import ./helpers/reading { arrow_degrees, attribute_of, awake_percent, number_in, time_shown }
 
 with test_tabs
 
@@ -24,7 +24,7 @@ test "left alone, Mochi is forecast to be awake at 15:00 and asleep again at din
 test "the line is solid up to now, and a forecast after that" {
   tab = start_day(frame_rate: 60)
   wait(4575ms)
-  expect tab.texts(css("time")) == ["13:31"]
+  expect time_shown(tab) == "13:31"
   expect y_at(tab, ".history", at(13)) == 750.0 and y_at(tab, ".forecast", at(13)) is none
   expect y_at(tab, ".forecast", at(14)) == 250.0 and y_at(tab, ".history", at(14)) is none
 }
@@ -45,8 +45,7 @@ test "a peek redraws the forecast from its answer, and leaves the history as it 
 // A tick before 13:30, Mochi's arrow is at 89.8°, just short of halfway up.
 test "the wave jumps at the tick of a peek, and not before it" {
   tab = start_day()
-  wait_for_time(tab, "13:30")
-  tab.press("space")
+  peek_at(tab, "13:30")
   snapped_to = if arrow_degrees(tab, "Mochi") == 180.0 { 0.0 } else { 1000.0 }
   wait(1s)
   expect y_at(tab, ".history", at(13, minute: 30) - 1) == 502.0
@@ -104,8 +103,7 @@ test "a peek's mark stays at its time, while the wave's tip moves on" {
 test "the costliest stretch is marked at its times, for as long as the report is shown" {
   set_time_limit(120s)
   tab = start_day(speed: :fast)
-  wait_for_time(tab, "13:00")
-  tab.press("space")
+  peek_at(tab, "13:00")
   expect tab.count(css(".costly")) == 0
   wait_for_report(tab)
   (lane, mark) = (tab.bounding_box(css(".lane")), tab.bounding_box(css(".costly")))

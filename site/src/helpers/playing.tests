@@ -1,8 +1,8 @@
 // Ways for page tests to open the page, play a day and press things. A click needs Chromium, where
 // a test is much slower, so these use the keyboard where they can.
-import test_tabs { BrowserTab, becomes_true, css, open_blank_tab }
+import test_tabs { BoundingBox, BrowserTab, becomes_true, css, open_blank_tab, wait }
 import ../game { Speed, Watcher }
-import ./reading { awake_percent }
+import ./reading { awake_percent, time_shown }
 
 // Twenty frames a second is the fewest at which the day keeps its pace, and so the quickest to
 // test. A frame is then a minute of the day, or two at the top speed.
@@ -10,6 +10,15 @@ const fewest_frames = 20
 
 // A box's tab on the shelf, counting from 1. The strays are the seventh.
 pub fn box_tab(box: Int) -> Text { css("[role=tab]:nth-child({box})") }
+
+// A stretch's buttons in the notebook, counting from 1.
+pub fn try_again_button(stretch: Int) -> Text {
+  css(".stretches tr:nth-child({stretch}) button:first-child")
+}
+
+pub fn watch_erwin_button(stretch: Int) -> Text {
+  css(".stretches tr:nth-child({stretch}) button:last-child")
+}
 
 // Opens the page at a box, before its day. Sound needs Chromium too, so it's off unless it's asked
 // for.
@@ -52,12 +61,24 @@ pub fn start_day(
 
 // Lets the day run to the first frame that shows this time, such as "13:00".
 pub fn wait_for_time(tab: BrowserTab, time: Str) {
-  expect becomes_true(1m, () => tab.texts(css("time")) == [time])
+  expect becomes_true(1m, () => time_shown(tab) == time)
 }
 
 pub fn pause_at(tab: BrowserTab, time: Str) {
   wait_for_time(tab, time)
   tab.press("p")
+}
+
+pub fn peek_at(tab: BrowserTab, time: Str) {
+  wait_for_time(tab, time)
+  tab.press("space")
+}
+
+// Lets a skip arrive, and checks that the day stays paused there.
+pub fn expect_to_stop_at(tab: BrowserTab, time: Str) {
+  expect becomes_true(20s, () => tab.is_visible("Resume"))
+  wait(1s)
+  expect time_shown(tab) == time and tab.is_visible("Resume")
 }
 
 pub fn wait_for_report(tab: BrowserTab) {
@@ -68,8 +89,7 @@ pub fn wait_for_report(tab: BrowserTab) {
 // Mochi as she's wanted.
 pub fn play_one_peek(tab: BrowserTab, finds_awake: Bool) {
   loop {
-    wait_for_time(tab, "13:00")
-    tab.press("space")
+    peek_at(tab, "13:00")
     if (awake_percent(tab, "Mochi") == 100.0) == finds_awake { break }
     tab.press("r")
     tab.press_in("Start the day", "enter")
@@ -78,16 +98,33 @@ pub fn play_one_peek(tab: BrowserTab, finds_awake: Bool) {
   wait_for_report(tab)
 }
 
+// A point of the window, halfway down a box. `across` is 0 at its left end, and 1 at its right.
+pub fn spot_in(box: BoundingBox, across: F64 = 0.5) -> (F64, F64) {
+  (box.x + across * box.width, box.y + box.height / 2.0)
+}
+
 // Presses a point of the window, whatever is there. Two of these are never a double click.
-pub fn press_at(tab: BrowserTab, x: F64, y: F64, is_finger: Bool = false) {
+pub fn press_at(tab: BrowserTab, spot: (F64, F64), is_finger: Bool = false) {
   layer = css(if tab.count(css("dialog")) > 0 { "dialog" } else { "html" })
   corner = tab.bounding_box(layer)
+  (x, y) = (spot.0 - corner.x, spot.1 - corner.y)
   if is_finger {
-    tab.finger_down(layer, x - corner.x, y - corner.y)
+    tab.finger_down(layer, x, y)
     tab.finger_up()
   } else {
-    tab.point_at(layer, x - corner.x, y - corner.y)
-    tab.pointer_down()
-    tab.pointer_up()
+    tab.point_at(layer, x, y)
+    press_mouse(tab)
   }
+}
+
+// Presses the mouse's button wherever the pointer is.
+pub fn press_mouse(tab: BrowserTab) {
+  tab.pointer_down()
+  tab.pointer_up()
+}
+
+pub fn press_twice(gap: Duration, press: fn()) {
+  press()
+  wait(gap)
+  press()
 }

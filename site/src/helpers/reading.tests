@@ -23,6 +23,28 @@ pub fn awake_percent(tab: BrowserTab, cat: Str) -> F64 {
 
 pub fn peeks_left(tab: BrowserTab) -> F64 { number_in(tab.texts(css(".allowance p"))[0]) }
 
+pub fn time_shown(tab: BrowserTab) -> Text {
+  [time] = tab.texts(css("time")) else panic("the page has one clock")
+  time
+}
+
+pub fn score_so_far(tab: BrowserTab) -> F64 { number_in(tab.texts(css(".tally dd"))[0]) }
+
+pub fn odds_earned(tab: BrowserTab) -> F64 { number_in(tab.texts(css(".earned dd"))[0]) }
+
+// What the shelf shows for a box, such as "2 of 3 stars".
+pub fn saved_stars(tab: BrowserTab, box: Int) -> Text {
+  attribute_of(tab, "[role=tab]:nth-child({box}) .stars", "aria-label")
+}
+
+pub fn stars_in_report(tab: BrowserTab) -> Text {
+  attribute_of(tab, ".report .stars", "aria-label")
+}
+
+pub fn is_marked_as_practice(tab: BrowserTab) -> Bool {
+  tab.count(css(".practice")) == 1 or tab.is_visible("That was a practice day.")
+}
+
 // Each line of the review, without its buttons.
 pub fn review_lines(tab: BrowserTab) -> List<Text> {
   tab.texts(css(".stretches tbody tr")).map(line => line.cut_text(" Try again").0)
