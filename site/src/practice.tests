@@ -12,7 +12,7 @@ with test_tabs
 test "trying again returns to the moment, paused, and the same play gives the same report" {
   set_time_limit(120s)
   tab = start_day(speed: :fast)
-  play_one_peek(tab, false)
+  play_one_peek(tab, "13:00", [:asleep])
   review = review_lines(tab)
   wait(1100ms)
   tab.click(each(try_again_button(2), css(".report button", text: "Try again from here")))
@@ -35,7 +35,7 @@ test "trying again returns to the moment, paused, and the same play gives the sa
 test "Erwin plays on at once from a stretch's start, and the report covers the whole day" {
   set_time_limit(120s)
   tab = start_day(speed: :fast)
-  play_one_peek(tab, false)
+  play_one_peek(tab, "13:00", [:asleep])
   tab.press_in(watch_erwin_button(2), "enter")
   expect time_shown(tab) == "13:00" and tab.is_visible("Pause")
   expect is_marked_as_practice(tab)
@@ -80,7 +80,7 @@ test "practice shows no stars and saves none, though the same day wins two after
 
   tab.press_in("Play again", "enter")
   tab.press("enter")
-  play_one_peek(tab, true)
+  play_one_peek(tab, "13:00", [:awake])
   expect tab.count(css(".report .stars, .star-mark")) == 4 and not is_marked_as_practice(tab)
   tab.reload()
   expect saved_stars(tab, 1) == "2 of 3 stars"
@@ -128,6 +128,21 @@ test "a key that's pressed twice goes back, and does nothing else" {
   tab.focus(button)
   press_twice(100ms, () => tab.press(key))
   expect is_marked_as_practice(tab) and peeks_left(tab) == 14.0
+}
+
+test "in Erwin's practice day, My turn is ignored just after the help closes, and then it works" {
+  set_time_limit(120s)
+  tab = start_day(speed: :fast)
+  wait_for_report(tab)
+  tab.press_in(watch_erwin_button(1), "enter")
+  tab.press_in("How it works", "enter")
+  wait(1s)
+  tab.press("escape")
+  for (pause, is_ignored) in [(380ms, true), (40ms, false)] {
+    wait(pause)
+    tab.press_in("Erwin is watching. My turn!", "enter")
+    expect is_marked_as_practice(tab) == is_ignored
+  }
 }
 
 test "Tab goes from the report to each way back, and going back leaves the focus on Peek" {

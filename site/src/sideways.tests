@@ -2,6 +2,7 @@ import test_tabs { BrowserTab, css, wait }
 import ./helpers/playing {
   open_page, peek_at, start_day, try_again_button, wait_for_report, watch_erwin_button,
 }
+import ./helpers/reading { scrolled }
 
 with test_tabs
 
@@ -93,4 +94,24 @@ test "starting a day doesn't scroll an upright phone or a desktop" {
   before = tab.bounding_box(css(".stage"))
   tab.click("Start the day")
   expect before.y < 0.0 and tab.bounding_box(css(".stage")) == before
+}
+
+test "starting a day scrolls just from 560 to 1100 px wide, and going back does at any width" {
+  set_time_limit(120s)
+  (width, scrolls) = each((559, false), (560, true), (1100, true), (1101, false))
+  tab = open_page(box: 6, speed: :fast)
+  tab.resize(width, 400)
+  tab.scroll_by(css(".controls"), 0.0, -1000.0)
+  tab.click("Start the day")
+  expect (scrolled(tab) > 0.0) == scrolls
+  controls = tab.bounding_box(css(".controls"))
+  chances = tab.bounding_boxes(css(".chance"))
+  if scrolls {
+    expect chances.all(chance => chance.y >= 0.0 and chance.y + chance.height <= controls.y)
+  }
+
+  wait_for_report(tab)
+  tab.press_in(try_again_button(1), "enter")
+  stage = tab.bounding_box(css(".stage"))
+  expect stage.y >= -1.0 and stage.y + stage.height <= 401.0
 }

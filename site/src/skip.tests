@@ -5,8 +5,8 @@ import ./helpers/playing {
   wait_for_report, wait_for_time,
 }
 import ./helpers/reading {
-  arrow_degrees, awake_percent, odds_earned, peeks_left, saved_stars, score_so_far, stars_in_report,
-  time_shown,
+  arrow_degrees, awake_percent, odds_earned, peeks_left, review_lines, saved_stars, score_so_far,
+  stars_in_report, time_shown,
 }
 
 with test_tabs
@@ -30,6 +30,39 @@ test "a running day skips to any cat's stop, and resumes at the speed that it ha
   tab.click("Resume")
   wait(1s)
   expect arrow_degrees(tab, "Mochi").is_near(before + 40.0, 2.1)
+}
+
+// Starts a box and skips all the way through it, by these stops.
+fn skip_through(box: Int, stops: Str) -> BrowserTab {
+  tab = start_day(box: box)
+  for stop in stops.split(' ') {
+    tab.press("s")
+    expect_to_stop_at(tab, stop)
+  }
+
+  tab.press("s")
+  wait_for_report(tab)
+  tab
+}
+
+test "skips go through each of a cat's stops, and the day ends as one without peeks does" {
+  set_time_limit(120s)
+  tab = skip_through(2, "10:30 12:00 13:30 15:00 16:30 18:00")
+  expect tab.texts(css(".report dd")) == ["196", "0", "196"] and tab.is_visible("Score, of 400")
+  expect tab.is_visible("Erwin, the expert: 374")
+  expect tab.texts(css(".star-mark span")) == ["259", "312", "357"]
+  expect review_lines(tab)
+    == ["9:00 to 19:00 178.3 Erwin would have peeked at 9:10.", "Rounding −0.3"]
+}
+
+test "skips go through two cats' stops, once for each that they share" {
+  set_time_limit(120s)
+  tab = skip_through(5, "9:00 10:00 11:00 12:00 13:30 14:30 16:00 16:30 17:00 17:30")
+  expect tab.texts(css(".report dd")) == ["264", "0", "264"] and tab.is_visible("Score, of 700")
+  expect tab.is_visible("Erwin, the expert: 592")
+  expect tab.texts(css(".star-mark span")) == ["379", "478", "560"]
+  expect review_lines(tab)
+    == ["8:00 to 19:00 328.3 Erwin would have peeked at 8:20.", "Rounding −0.3"]
 }
 
 type Press = click | double_click | held(key: Text)
@@ -104,6 +137,19 @@ test "an S that didn't skip doesn't hold off the next" {
   tab = open_page()
   for key in ["s", "enter", "s"] { tab.press(key) }
   expect_to_stop_at(tab, "15:00")
+}
+
+test "S and the Skip button don't hold each other off" {
+  set_time_limit(120s)
+  tab = start_day(speed: :fast)
+  pause_at(tab, "14:58")
+  for is_key in each([true, false], [false, true]) {
+    if is_key { tab.press("s") } else { tab.click("Skip") }
+    wait(200ms)
+  }
+
+  expect_to_stop_at(tab, "17:30")
+  expect peeks_left(tab) == 14.0
 }
 
 test "a double click that skips to the close leaves the report there" {

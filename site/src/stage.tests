@@ -1,6 +1,6 @@
 import test_tabs { BrowserTab, css, wait }
 import ./helpers/playing { pause_at, start_day, wait_for_time }
-import ./helpers/reading { peeks_left }
+import ./helpers/reading { peeks_left, scrolled }
 
 with test_tabs
 
@@ -32,8 +32,6 @@ fn last_box_at(time: Str) -> BrowserTab {
   wait_for_time(tab, time)
   tab
 }
-
-fn scrolled(tab: BrowserTab) -> F64 { -tab.bounding_box(css("html")).y }
 
 // Whether the latest peek was at this time, and went by these chances of being awake.
 fn peeked_at(tab: BrowserTab, time: Str, chances: [Int]) -> Bool {
@@ -73,6 +71,18 @@ test "while the day runs, a finger peeks as it lands, even if the day is paused 
   if each(false, true) { tab.press("p") }
   tab.finger_up()
   expect peeks_left(tab) == 13.0 and peeked_at(tab, "9:30", [50, 85, 100])
+}
+
+test "while the day runs, two fingers are two peeks as they land, and none as they lift" {
+  tab = start_day(is_touch: true)
+  tab.resize(390, 664)
+  wait(1s)
+  tab.finger_down(css(".box"), 40.0, 40.0)
+  tab.finger_down(css(".dial"), 40.0, 40.0, finger: 2)
+  expect peeks_left(tab) == 12.0
+  tab.finger_up()
+  tab.finger_up(finger: 2)
+  expect peeks_left(tab) == 12.0
 }
 
 // What a finger can do on a paused day, and the peeks that it should spend.

@@ -1,6 +1,9 @@
-import test_tabs { css, wait }
-import ./helpers/playing { pause_at, peek_at, play_one_peek, start_day, wait_for_report }
-import ./helpers/reading { number_in, odds_earned, review_lines }
+import test_tabs { becomes_true, css, wait }
+import ./arrow { State }
+import ./helpers/playing {
+  pause_at, peek_at, play_one_peek, start_day, wait_for_report, wait_for_time, watch_erwin_button,
+}
+import ./helpers/reading { number_in, odds_earned, peeks_left, review_lines, stars_in_report }
 
 with test_tabs
 
@@ -12,15 +15,43 @@ test "a day with no peeks has one stretch, and then the rounding" {
 }
 
 test "a peek cuts the day in two, and only the second stretch goes by what it found" {
-  (finds_awake, second) = each(
-    (false, "13:00 to 19:00 87.9 Erwin would have peeked at 13:05."),
-    (true, "13:00 to 19:00 22.9 Erwin would have peeked at 15:00."),
+  (found, second) = each(
+    (State.asleep, "13:00 to 19:00 87.9 Erwin would have peeked at 13:05."),
+    (State.awake, "13:00 to 19:00 22.9 Erwin would have peeked at 15:00."),
   )
   tab = start_day(speed: :fast)
-  play_one_peek(tab, finds_awake)
+  play_one_peek(tab, "13:00", [found])
   expect review_lines(tab)
     == ["12:00 to 13:00 9.1 Erwin would have peeked at 12:15.", second, "Rounding 0.0"]
   expect tab.has_text(css(".costliest"), "stretch was 13:00 to 19:00,")
+}
+
+// What a peek at 9:00 in Box 5 finds of Pepper and Fizz, and then what the page says.
+table Finding | pepper: State | fizz: State | figures: Str | stars: Int | cost: Str | advice: Str
+    | rounding: Str {
+  both_asleep  | :asleep | :asleep | "355 +35 390" | 0 | "212.4" | "9:15"  | "−0.2"
+  fizz_awake   | :asleep | :awake  | "344 +4 348"  | 0 | "222.6" | "9:30"  | "0.6"
+  pepper_awake | :awake  | :asleep | "409 +7 416"  | 1 | "158.8" | "10:25" | "−0.6"
+  both_awake   | :awake  | :awake  | "392 −18 374" | 1 | "175.3" | "9:35"  | "−0.1"
+}
+
+test "each answer of two cats has its own review, and Erwin then peeks when it says" {
+  set_time_limit(120s)
+  found = each(Finding.all)
+  tab = start_day(box: 5, speed: :fast)
+  wait_for_time(tab, "9:00")
+  expect tab.texts(css(".chance.awake")) == ["50% awake", "75% awake"]
+  play_one_peek(tab, "9:00", [found.pepper, found.fizz])
+  expect tab.texts(css(".report dd")).join(" ") == found.figures
+  expect stars_in_report(tab) == "{found.stars} of 3 stars"
+  expect review_lines(tab) == [
+    "8:00 to 9:00 24.8 Erwin would have peeked at 8:20.",
+    "9:00 to 19:00 {found.cost} Erwin would have peeked at {found.advice}.",
+    "Rounding {found.rounding}",
+  ]
+  tab.press_in(watch_erwin_button(2), "enter")
+  expect becomes_true(10s, () => peeks_left(tab) == 8.0)
+  expect tab.texts(css(".latest"))[0].starts_with("{found.advice} ")
 }
 
 test "four peeks at one instant make five stretches, and the last has no peeks left" {

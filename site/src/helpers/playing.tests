@@ -1,8 +1,9 @@
 // Ways for page tests to open the page, play a day and press things. A click needs Chromium, where
 // a test is much slower, so these use the keyboard where they can.
 import test_tabs { BoundingBox, BrowserTab, becomes_true, css, open_blank_tab, wait }
+import ../arrow { State }
 import ../game { Speed, Watcher }
-import ./reading { awake_percent, time_shown }
+import ./reading { time_shown }
 
 // Twenty frames a second is the fewest at which the day keeps its pace, and so the quickest to
 // test. A frame is then a minute of the day, or two at the top speed.
@@ -85,12 +86,13 @@ pub fn wait_for_report(tab: BrowserTab) {
   expect becomes_true(1m, () => tab.count(css(".report")) == 1)
 }
 
-// Plays the first box from its opening with one peek, at 13:00, and starts over until that finds
-// Mochi as she's wanted.
-pub fn play_one_peek(tab: BrowserTab, finds_awake: Bool) {
+// Plays a day that has just started with one peek, and starts over until that finds each cat as
+// it's wanted.
+pub fn play_one_peek(tab: BrowserTab, time: Str, wanted: [State]) {
+  chances = wanted.map(state => "{if state == :awake { 100 } else { 0 }}% awake")
   loop {
-    peek_at(tab, "13:00")
-    if (awake_percent(tab, "Mochi") == 100.0) == finds_awake { break }
+    peek_at(tab, time)
+    if tab.texts(css(".chance.awake")) == chances { break }
     tab.press("r")
     tab.press_in("Start the day", "enter")
   }

@@ -49,3 +49,6 @@ pub fn is_marked_as_practice(tab: BrowserTab) -> Bool {
 pub fn review_lines(tab: BrowserTab) -> List<Text> {
   tab.texts(css(".stretches tbody tr")).map(line => line.cut_text(" Try again").0)
 }
+
+// How many pixels the page is scrolled down.
+pub fn scrolled(tab: BrowserTab) -> F64 { -tab.bounding_box(css("html")).y }
