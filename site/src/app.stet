@@ -5,13 +5,13 @@ import ./briefing { Briefing }
 import ./controls { Controls }
 import ./day { Day }
 import ./game
+import ./guards
 import ./help { Help }
 import ./keys
 import ./notebook { Notebook }
 import ./progress
 import ./report { Report }
 import ./round
-import ./second_presses
 import ./shelf { Shelf }
 import ./sound
 import ./stage { Stage }
@@ -48,10 +48,10 @@ view Page() {
 
   fn close_help() {
     @shows_help = false
-    game.settle()
+    guards.note_that_day_appeared()
   }
 
-  <main class="dark" on.mount={second_presses.guard()} on.keydown={keys.press(event)}>
+  <main class="dark" on.mount={guards.watch_for_second_presses()} on.keydown={keys.press(event)}>
     <header>
       <h1>"A Watched Cat"</h1>
       <Shelf/>

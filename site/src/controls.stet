@@ -1,10 +1,7 @@
 // The big button, and the peeks that are left.
 import icons { Icon }
 import ./game { Speed }
-import ./second_presses { is_too_soon }
-
-// Some screen readers act out a press just before their click, and the two are one peek.
-const echo_ms = 100.0
+import ./guards { SkipGuard }
 
 pub view Controls() {
   <div class="controls">
@@ -36,8 +33,7 @@ view PeekButton() {
   }
 
   fn click(event: PointerEvent) {
-    is_echo = @pressed_at is some(time) and event.time_stamp - time < echo_ms
-    if event.click_count == 0 and not is_echo { game.peek() }
+    if event.click_count == 0 and not guards.is_echo(event, @pressed_at) { game.peek() }
   }
 
   if game.phase == :ready {
@@ -61,18 +57,14 @@ view PeekButton() {
   }
 }
 
-// A short skip is over before the second half of a double click. The browser counts a mouse's
-// clicks, but not always a finger's, so those are timed.
 view SkipButton() {
-  var skipped_at: F64? = none
+  var guard = SkipGuard()
 
-  fn click(event: PointerEvent) {
-    if event.click_count > 1 or is_too_soon(@skipped_at, event.time_stamp) { return }
-    @skipped_at = event.time_stamp
-    game.skip()
-  }
-
-  <button class="skip" disabled={not game.is_under_way} on.click={click(event)}>
+  <button
+    class="skip"
+    disabled={not game.is_under_way}
+    on.click={if @guard.admits_click(event) { game.skip() }}
+  >
     <Icon name={icons.skip_forward}/>"Skip"
   </button>
 }

@@ -3,6 +3,7 @@ import ./boxes
 import ./clock { Tick }
 import ./day { Day }
 import ./dice
+import ./guards
 import ./progress
 import ./round { Round, waited }
 import ./sound
@@ -14,8 +15,6 @@ const longest_frame_ms = 50.0
 // The most that a frame may move the day on. A skip takes this step every time, and no longer one,
 // so that the arrows turn all the way there and don't jump.
 const longest_step = 11
-
-const settling_time = 400ms
 
 // On a phone held sideways, the header can fill the screen. Narrower and wider screens stay where
 // the player has scrolled them. stage.css has the same widths.
@@ -48,8 +47,10 @@ pub live is_under_way = @is_moving or @phase == :paused
 pub live can_skip = @phase is :running | :paused
 
 // A press during a skip was probably meant for its stop, so it isn't spent on the way.
-pub live can_peek =
-  @watcher == :player and @phase is :running | :paused and @day.can_peek() and not settle.running
+pub live can_peek = @watcher == :player
+  and @phase is :running | :paused
+  and @day.can_peek()
+  and not guards.is_too_early_to_peek
 
 pub fn open_box(index: Int) {
   @box_index = index
@@ -62,7 +63,7 @@ pub fn start(chosen: Watcher) {
   @watcher = chosen
   @chosen_phase = :running
   plan_erwins_peek()
-  settle()
+  guards.note_that_day_appeared()
   if Window.matches_media(sideways_widths) { Window.scroll_into_view("stage") }
 }
 
@@ -72,7 +73,7 @@ pub fn go_back(stretch: Size, chosen: Watcher) {
   @watcher = chosen
   @chosen_phase = if chosen == :player { :paused } else { :running }
   plan_erwins_peek()
-  settle()
+  guards.note_that_day_appeared()
 }
 
 fn rewind(stretch: Size) -> Bool {
@@ -89,23 +90,13 @@ fn rewind(stretch: Size) -> Bool {
   true
 }
 
-// Holds off peeks for a moment. Call it when a press leaves the box or the Peek button in its
-// place, or the second half of a double click will waste one.
-pub action settle() {
-  restart if running
-
-  await sleep(settling_time)
-}
-
 pub fn reset() {
   @round.restart()
   @chosen_phase = :ready
 }
 
-// Its button takes the focus from "Watch Erwin from here", so a key that's pressed twice there
-// would throw away the day that it had gone back into.
 pub fn take_my_turn() {
-  if not (@round.is_practice and settle.running) { reset() }
+  if not guards.is_too_early_for_my_turn(@round.is_practice) { reset() }
 }
 
 pub fn pause() {

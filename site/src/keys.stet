@@ -1,7 +1,7 @@
 // The keyboard's shortcuts.
 import widgets/shortcuts { Command }
 import ./game
-import ./second_presses { is_too_soon }
+import ./guards { SkipGuard }
 
 pub type Shortcut = peek | pause | skip | reset
 
@@ -13,7 +13,7 @@ pub const commands: List<Command<Shortcut>> = [
 ]
 
 var listener = shortcuts.Listener()
-var skipped_at: F64? = none
+var skip_guard = SkipGuard()
 
 // During the player's day, Space peeks wherever the focus is. At other times it's left to the
 // focused button.
@@ -21,24 +21,12 @@ live usable =
   commands.filter(command => command.id != :peek or (game.is_under_way and game.watcher == :player))
 
 pub fn press(event: KeyEvent) {
-  // A key that's held down would spend every peek in a second.
-  if event.repeat {
-    if event.key is " " | "Enter" { event.prevent_default() }
-    return
-  }
-
+  if guards.drop_if_held(event) { return }
   shortcut = @listener.press(event, @usable) else return
   match shortcut {
     :peek => game.peek()
     :pause => game.toggle_pause()
-    :skip => skip(event.time_stamp)
+    :skip => if game.can_skip and @skip_guard.admits(event.time_stamp) { game.skip() }
     :reset => game.reset()
   }
-}
-
-// A short skip is over before the second of two quick presses, which would then pass its stop.
-fn skip(now: F64) {
-  if not game.can_skip or is_too_soon(@skipped_at, now) { return }
-  @skipped_at = now
-  game.skip()
 }

@@ -2,7 +2,7 @@
 import fields
 import extra/data_table
 import ./clock { time_text }
-import ./late_presses
+import ./guards
 import ./luck
 import ./review { Review }
 import ./round { Round }
@@ -21,7 +21,7 @@ fn entries(round: Round) -> List<Entry> {
 }
 
 pub view Notebook(round: Round, review: Review) {
-  live presses = late_presses.watch()
+  live late_presses = guards.late_presses()
   live columns = [
     data_table.column("number", "Peek"),
     data_table.column("time", "Time"),
@@ -30,7 +30,7 @@ pub view Notebook(round: Round, review: Review) {
   ]
   live table = data_table.table(entries(round), entry => "{entry.number}", @columns)
 
-  <section class="notebook" class.new={@presses.are_likely}>
+  <section class="notebook" class.new={@late_presses.are_likely}>
     <h2>"Lab notebook"</h2>
     <Stretches review={review}/>
     <h3>"What the peeks found"</h3>

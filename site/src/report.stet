@@ -1,7 +1,7 @@
 // The end of the day: the score, split into what was earned and what was luck.
 import ./boxes
 import ./game
-import ./late_presses
+import ./guards
 import ./practice { TryAgain }
 import ./review { Stretch }
 import ./round { Round }
@@ -12,13 +12,13 @@ import ./wording { signed }
 // The report takes the focus itself, and at first the pointer's presses too, or one peek too many
 // would press Play again.
 pub view Report(round: Round, costliest: Stretch?) {
-  live presses = late_presses.watch()
+  live late_presses = guards.late_presses()
   live card = round.scorecard()
   live stars = round.stars()
 
   <section
     class="report"
-    class.new={@presses.are_likely}
+    class.new={@late_presses.are_likely}
     aria-label="The day's report"
     tabindex="-1"
     autofocus
