@@ -15,6 +15,7 @@ import ./round
 import ./shelf { Shelf }
 import ./sound
 import ./stage { Stage }
+import ./stage_in_view
 import ./strays { RandomSeeds, Seeds }
 import ./timeline { Timeline }
 
@@ -33,6 +34,10 @@ claim never uses game.open_the_flaps except [game.peek, game.play_frame]
 claim never uses round.Round.restart except [game.start, game.reset]
 claim never uses Day.go_back except [round.Round.go_back]
 claim never uses round.Round.go_back except [game.rewind]
+
+// Every way into a day goes through the file that brings the stage into view.
+claim never uses game.start except [stage_in_view.start]
+claim never uses game.go_back except [stage_in_view.go_back]
 
 // Only `progress.record` may save stars, and it can't be given a practice day.
 claim never uses Storage.set except [progress.record, sound.toggle]

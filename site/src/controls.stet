@@ -2,6 +2,7 @@
 import icons { Icon }
 import ./game { Speed }
 import ./guards { SkipGuard }
+import ./stage_in_view
 
 pub view Controls() {
   <div class="controls">
@@ -37,7 +38,7 @@ view PeekButton() {
   }
 
   if game.phase == :ready {
-    <button class="primary big" autofocus on.click={game.start(:player)}>
+    <button class="primary big" autofocus on.click={stage_in_view.start(:player)}>
       <Icon name={icons.play}/>"Start the day"
     </button>
   } else if game.watcher == :erwin {
@@ -80,7 +81,7 @@ view Pace() {
     </div>
     <SkipButton/>
     if game.phase == :ready {
-      <button class="watch" on.click={game.start(:erwin)}>
+      <button class="watch" on.click={stage_in_view.start(:erwin)}>
         <Icon name={icons.glasses}/>"Show me how"
       </button>
     } else {

@@ -16,10 +16,6 @@ const longest_frame_ms = 50.0
 // so that the arrows turn all the way there and don't jump.
 const longest_step = 11
 
-// On a phone held sideways, the header can fill the screen. Narrower and wider screens stay where
-// the player has scrolled them. stage.css has the same widths.
-const sideways_widths = "(min-width: 560px) and (max-width: 1100px)"
-
 pub type Phase = ready | running | skipping(until: Tick) | paused | over
 
 pub type Watcher = player | erwin
@@ -64,7 +60,6 @@ pub fn start(chosen: Watcher) {
   @chosen_phase = :running
   plan_erwins_peek()
   guards.note_that_day_appeared()
-  if Window.matches_media(sideways_widths) { Window.scroll_into_view("stage") }
 }
 
 // Returns to the start of one of a finished day's stretches. The player gets a pause to think.

@@ -1,17 +1,15 @@
 // The buttons that go back to the start of a stretch.
-import ./game { Watcher }
 import ./review { Stretch }
-
-// The button may be far down the page, and the box is near the top.
-fn go_back(stretch: Stretch, watcher: Watcher) {
-  game.go_back(stretch.index, watcher)
-  Window.scroll_into_view("stage")
-}
+import ./stage_in_view
 
 pub view TryAgain(stretch: Stretch, ...button) {
-  <button on.click={go_back(stretch, :player)} ...>"Try again from here"</button>
+  <button on.click={stage_in_view.go_back(stretch.index, :player)} ...>
+    "Try again from here"
+  </button>
 }
 
 pub view WatchErwin(stretch: Stretch, ...button) {
-  <button on.click={go_back(stretch, :erwin)} ...>"Watch Erwin from here"</button>
+  <button on.click={stage_in_view.go_back(stretch.index, :erwin)} ...>
+    "Watch Erwin from here"
+  </button>
 }

@@ -6,6 +6,7 @@ import ./practice { TryAgain }
 import ./review { Stretch }
 import ./round { Round }
 import ./scorecard { Benchmarks, Scorecard }
+import ./stage_in_view
 import ./stars { StarRow }
 import ./wording { signed }
 
@@ -89,7 +90,7 @@ view Costliest(named: Stretch?) {
 view WhatNext() {
   <div class="row">
     <button on.click={game.reset()}>"Play again"</button>
-    <button on.click={game.start(:erwin)}>"Watch Erwin"</button>
+    <button on.click={stage_in_view.start(:erwin)}>"Watch Erwin"</button>
     if game.box_index == boxes.strays_index {
       <button class="primary" on.click={game.open_box(boxes.strays_index)}>"More strays"</button>
     } else {

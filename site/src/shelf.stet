@@ -3,13 +3,14 @@ import widgets/tabs
 import ./boxes
 import ./game
 import ./progress
+import ./stage_in_view
 import ./stars { StarRow }
 
 // Choosing a box leaves the focus on its tab, where Space would otherwise do nothing.
 fn start_on_space(event: KeyEvent) {
   if event.key != " " or game.phase != :ready { return }
   event.prevent_default()
-  game.start(:player)
+  stage_in_view.start(:player)
 }
 
 pub view Shelf() {

@@ -9,6 +9,7 @@ import ./level { Cat }
 import ./luck
 import ./round { Round }
 import ./scenery { DinnerBowl, Skylight }
+import ./stage_in_view
 import ./stage_presses
 import ./wording
 
@@ -28,7 +29,7 @@ pub view Stage() {
     on.pointerdown={stage_presses.land(event)}
     on.pointerup={stage_presses.lift(event)}
     on.pointercancel={stage_presses.cancel(event)}
-    on.click={if game.phase == :ready { game.start(:player) }}
+    on.click={if game.phase == :ready { stage_in_view.start(:player) }}
   >
     if game.round.is_practice { <p class="practice">"Practice day · wins no stars"</p> }
     if @cats.size == 1 { <Skylight now={game.day.now}/> }
