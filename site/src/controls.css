@@ -1,4 +1,5 @@
-/* The controls stay in reach in a window that is too short for the whole page. */
+/* The controls stay in reach in a window that is too short for the whole page. If their height
+   changes, so must the stage's scroll margins in stage.css. */
 .controls {
   position: sticky;
   z-index: 3;
@@ -62,10 +63,15 @@
   .controls { gap: 4px 8px }
   .big { grid-area: 3 / 1 / 4 / 3 }
   .allowance { display: contents }
-  .allowance p { font-size: 0.85rem; white-space: nowrap }
+  .allowance p { white-space: nowrap }
 
   /* The eyes have a row to themselves, which holds the largest allowance. */
   .pips { grid-area: 2 / 1 / 3 / 3; gap: 2px 2.25vw; margin: 0 2px 2px }
+}
+
+/* The count and the eyes are smaller on a phone, whether it's upright or sideways. */
+@media (max-width: 700px), (min-width: 560px) and (max-width: 1100px) and (max-height: 520px) {
+  .allowance p { font-size: 0.85rem }
   .pips span { width: 9px; height: 9px }
   .pips span:not(.spent) { background: radial-gradient(circle, var(--night) 1.5px, var(--ink) 2px) }
 }
@@ -84,10 +90,7 @@
 @media (min-width: 560px) and (max-width: 1100px) and (max-height: 520px) {
   .controls { grid-template-columns: minmax(5.6rem, 1fr) minmax(0, 1.2fr) auto; gap: 10px }
   .allowance { display: block }
-  .allowance p { font-size: 0.85rem }
   .pips { gap: 2px 6px; margin: 0 2px }
-  .pips span { width: 9px; height: 9px }
-  .pips span:not(.spent) { background: radial-gradient(circle, var(--night) 1.5px, var(--ink) 2px) }
   .big { grid-area: auto; width: 100%; height: 48px; padding-inline: 8px; font-size: 1rem }
   .big:not(.primary) { font-size: 0.85rem; line-height: 1.15; white-space: normal }
 }

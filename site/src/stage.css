@@ -99,6 +99,10 @@ h3 { font-size: 1.3rem }
 @media (max-width: 700px) {
   .stage { gap: 6px; min-height: 0; padding: 8px 8px 24px; --floor: 42px }
   .stage:not(.cats-1) .box { max-width: 80px }
+}
+
+/* The words are smaller on a phone, whether it's upright or sideways. */
+@media (max-width: 700px), (min-width: 560px) and (max-width: 1100px) and (max-height: 520px) {
   h3 { font-size: 1.05rem }
   .chance { font-size: 0.8rem }
   .duty { min-width: 0; padding: 1px 6px; font-size: 0.7rem }
@@ -123,15 +127,21 @@ h3 { font-size: 1.3rem }
   .stage.cats-3 .box { max-width: 68px }
 }
 
-/* A day brings the stage into view on these screens, and that has to be above the controls. */
+/* stage_in_view.stet scrolls to the stage as a day starts on these screens. The controls float over
+   the foot of the window, so the margin is their height and a small gap. They're up to 127 px tall. */
 @media (min-width: 560px) and (max-width: 1100px) {
   .stage { scroll-margin: 4px 0 130px }
 }
 
 /* On a phone held sideways, the stage and the controls have to fit the screen together. */
 @media (min-width: 560px) and (max-width: 1100px) and (max-height: 520px) {
-  .stage { gap: 2.5vw; min-height: 0; padding: 6px 8px 32px; scroll-margin-bottom: 68px; --floor: 38px }
+  .stage { gap: 2.5vw; min-height: 0; padding: 6px 8px 32px; --floor: 38px }
 
+  /* The controls take one row here, which is up to 66 px tall. */
+  .stage { scroll-margin-bottom: 68px }
+
+  /* Each dial goes back beside its box. The id outranks the rules for `.stage:not(.cats-1)` above,
+     which put it on top at these widths, and would beat a plain class. */
   #stage .station {
     grid-template: "name name" auto "box dial" auto / minmax(0, 2fr) minmax(0, 3fr);
     flex-basis: 240px;
@@ -140,8 +150,4 @@ h3 { font-size: 1.3rem }
   #stage header { flex-flow: row nowrap; gap: 6px }
   #stage .box { align-self: end; width: 100%; max-width: none; padding: 0 }
   #stage .dial { width: 100%; max-width: none; padding: 2px 0 6px }
-  h3 { font-size: 1.05rem }
-  .chance { font-size: 0.8rem }
-  .duty { min-width: 0; padding: 1px 6px; font-size: 0.7rem }
-  .latest { bottom: 2px; font-size: 0.7rem; line-height: 1.3; height: 2.6em; align-content: center }
 }
