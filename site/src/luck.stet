@@ -3,7 +3,6 @@
 // Just before a peek, the position is worth the average of what it might find. Just after, it's
 // worth what it did find. The difference is luck, and the rest of the score was earned.
 import ./arrow { Percent, State }
-import ./clock { Tick }
 import ./day { Peek, Sighting }
 import ./planner { Planner, expected, likelihoods }
 
@@ -43,13 +42,13 @@ pub proof fn luck_averages_zero(awake_chance: Percent, stake: i32) {
 // The cats' answers are taken one by one, each at its own stake.
 pub fn luck_of_peek(planner: Planner, peek: Peek, peeks_left: Size) -> Luck {
   claim result == luck_of_answers(
-    worths_at(planner, peek.at, peek.sightings.size, peeks_left),
+    planner.worths_at(peek.at, peeks_left),
     peek.sightings.map(sighting => sighting.awake_chance),
     peek.sightings.map(sighting => sighting.found),
   )
   claim if peek.sightings.all(sighting => sighting.chance() == 100) { result == 0 }
 
-  worths = worths_at(planner, peek.at, peek.sightings.size, peeks_left)
+  worths = planner.worths_at(peek.at, peeks_left)
   chances = peek.sightings.map(sighting => sighting.awake_chance)
   answers = peek.sightings.map(sighting => sighting.found)
   var luck = 0
@@ -58,11 +57,6 @@ pub fn luck_of_peek(planner: Planner, peek: Peek, peeks_left: Size) -> Luck {
   }
 
   luck
-}
-
-// What Erwin could make of each outcome of a peek at `tick`.
-pub fn worths_at(planner: Planner, tick: Tick, cats: Size, peeks_left: Size) -> List<F64> {
-  List.filled_by(1 << cats, outcome => planner.plan(tick, outcome, peeks_left).worth)
 }
 
 // The stake on the next cat. It's given the answers before that cat's, but never its own, which is

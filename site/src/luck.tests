@@ -1,6 +1,7 @@
 import ./boxes
 import ./clock { at }
 import ./level { Level }
+import ./position { Position }
 
 // The last box's three cats, on a short evening that has their dinner in it.
 const erwin = Planner(Level { ..boxes.all[5], opens: at(18), allowance: 3 })
@@ -13,7 +14,7 @@ test "a peek's luck is the worth of what it found, less the average of what it m
   (tick, peeks_left) = (at(18) + Int(ticks), each(0, 2))
   var average = 0.0, worth_found = 0.0
   for outcome in 0..8 {
-    worth = erwin.plan(tick, outcome, peeks_left).worth
+    worth = erwin.plan(Position { tick, outcome, peeks_left }).worth
     var likelihood = 1.0, was_found = true
     for cat, sighting in sightings {
       is_awake = (outcome & (1 << cat)) != 0

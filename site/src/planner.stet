@@ -1,33 +1,16 @@
 // Erwin, the best watcher there is among those who peek only on five-minute marks. What he could
 // make of a position is what that position is worth, and that's the yardstick for luck and stars.
 //
-// A peek leaves every arrow straight up or down, so there are few positions to consider: a mark,
-// an outcome and a number of peeks left. Their worths are filled in from the end of the day.
+// There are few positions on his marks, so their worths are filled in from the end of the day.
 import ./arrow { Percent, State, chance_of }
 import ./clock { Tick, ticks_per_minute }
 import ./level { Cat, Level }
+import ./position { Outcome, Position, opening_position, state_in }
 
 pub const ticks_per_mark = 5 * ticks_per_minute
 
 // A peek has to gain this many points for Erwin to bother, so rounding errors don't tempt him.
 const least_gain = 0.000001
-
-// What a peek found, with a bit set for each cat that was awake.
-pub type Outcome = Size
-pub const all_asleep: Outcome = 0
-
-pub fn outcome_of(found: [State]) -> Outcome {
-  var outcome = all_asleep
-  for cat, state in found {
-    if state == :awake { outcome += 1 << cat }
-  }
-
-  outcome
-}
-
-fn state_in(outcome: Outcome, cat: Size) -> State {
-  if (outcome >> cat) % 2 == 1 { :awake } else { :asleep }
-}
 
 // How likely each outcome is, from 0 to 1, given each cat's chance of being awake.
 pub fn likelihoods(awake_chances: [Percent]) -> List<F64> {
@@ -70,23 +53,23 @@ pub fn Planner.new(level: Level) -> Planner {
   planner
 }
 
-// Erwin's plan, just after the cats were seen at `tick`.
-pub fn Planner.plan(self, tick: Tick, outcome: Outcome, peeks_left: Size) -> Plan {
-  @best_of(choices_after(@level, tick, outcome), peeks_left)
+pub fn Planner.plan(self, start: Position) -> Plan {
+  @best_of(choices_after(@level, start.tick, start.outcome), start.peeks_left)
 }
 
-pub fn Planner.opening(self, peeks: Size) -> Plan { @plan(@level.opens, all_asleep, peeks) }
+pub fn Planner.opening(self, peeks: Size) -> Plan { @plan(opening_position(@level, peeks)) }
 
-// A wait from when the cats were seen at `tick`. Unlike Erwin's own, it needn't end on a mark.
-pub fn Planner.wait(self, tick: Tick, outcome: Outcome, until: Tick) -> Wait {
-  var points = 0.0, awake_chances = List<Percent>()
-  for index, cat in @level.cats {
-    state = state_in(outcome, index)
-    points += points_between(cat, state, tick, tick, until)
-    awake_chances.push(chance_of(:awake, cat.angle_after(state, until - tick)))
-  }
+// What Erwin could make of each outcome of a peek at `tick`.
+pub fn Planner.worths_at(self, tick: Tick, peeks_left: Size) -> List<F64> {
+  List.filled_by(
+    1 << @level.cats.size,
+    outcome => @plan(Position { tick, outcome, peeks_left }).worth,
+  )
+}
 
-  Wait { until, points, likelihoods: likelihoods(awake_chances) }
+// Unlike one of Erwin's own waits, this needn't end on a mark.
+pub fn Planner.wait(self, start: Position, until: Tick) -> Wait {
+  wait_on(@level, start.tick, start.outcome, 0.0, start.tick, until)
 }
 
 fn Planner.best_of(self, choices: Choices, peeks_left: Size) -> Plan {
@@ -107,31 +90,45 @@ pub fn expected(worths: [F64], likelihoods: [F64]) -> F64 {
   total
 }
 
+// These are the same however many peeks are left, so they take just the rest of a position.
 fn choices_after(level: Level, seen_at: Tick, outcome: Outcome) -> Choices {
   var waits = List<Wait>(), points = 0.0, from = seen_at
   while from < level.closes {
     until = min((from / ticks_per_mark + 1) * ticks_per_mark, level.closes)
-    var awake_chances = List<Percent>()
-    for index, cat in level.cats {
-      state = state_in(outcome, index)
-      points += points_between(cat, state, seen_at, from, until)
-      awake_chances.push(chance_of(:awake, cat.angle_after(state, until - seen_at)))
-    }
-
-    if until < level.closes {
-      waits.push(Wait { until, points, likelihoods: likelihoods(awake_chances) })
-    }
-
+    wait = wait_on(level, seen_at, outcome, points, from, until)
+    points = wait.points
+    if until < level.closes { waits.push(wait) }
     from = until
   }
 
   Choices { waits, idle_points: points }
 }
 
+// Carries on a wait that began at `seen_at`, and had `gathered` some points by `from`.
+fn wait_on(
+  level: Level,
+  seen_at: Tick,
+  outcome: Outcome,
+  gathered: F64,
+  from: Tick,
+  until: Tick,
+) -> Wait {
+  var points = gathered, awake_chances = List<Percent>()
+  for index, cat in level.cats {
+    state = state_in(outcome, index)
+    points += points_between(cat, state, seen_at, from, until)
+    awake_chances.push(chance_of(:awake, cat.angle_after(state, until - seen_at)))
+  }
+
+  Wait { until, points, likelihoods: likelihoods(awake_chances) }
+}
+
 // What a cat that was last seen in `state` gathers from one tick until another.
 fn points_between(cat: Cat, state: State, seen_at: Tick, from: Tick, until: Tick) -> F64 {
   var points = 0.0
   for appointment in cat.schedule {
+    // Most waits miss most appointments, and planning a box comes here very often.
+    if appointment.to <= from or until <= appointment.from { continue }
     var total = 0
     for tick in max(from, appointment.from)..min(until, appointment.to) {
       total += chance_of(appointment.activity.wants, cat.angle_after(state, tick - seen_at))

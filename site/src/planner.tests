@@ -2,7 +2,6 @@ import ./day { Day }
 import ./helpers/levels { two_cats }
 import ./review { Review }
 
-expect outcome_of([:asleep, :awake, :awake]) == 6
 expect likelihoods([25, 100]) == [0.0, 0.0, 0.75, 0.25]
 
 // These are the four averages in day.tests, before they're rounded.

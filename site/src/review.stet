@@ -2,8 +2,8 @@
 // Erwin could have expected from its start.
 import ./clock { Tick }
 import ./day { Day }
-import ./luck
-import ./planner { Outcome, Planner, all_asleep, expected, outcome_of }
+import ./planner { Planner, expected }
+import ./position { position_after }
 
 // Costs are kept just as they're shown, in tenths of a point, so that they add up exactly.
 pub type Tenths = Int
@@ -45,20 +45,6 @@ pub fn Review.costliest(self) -> Stretch? {
   if worst.cost >= least_named_cost { worst } else { none }
 }
 
-// All that matters about a day, at its opening or just after a peek.
-data Position { tick: Tick, outcome: Outcome, peeks_left: Size }
-
-fn position_after(day: Day, peeks: Size) -> Position {
-  peeks_left = day.level.allowance - peeks
-  if peeks == 0 {
-    return Position { tick: day.level.opens, outcome: all_asleep, peeks_left }
-  }
-
-  latest = day.peeks[peeks - 1]
-  outcome = outcome_of(latest.sightings.map(sighting => sighting.found))
-  Position { tick: latest.at, outcome, peeks_left }
-}
-
 fn stretch_of(planner: Planner, day: Day, index: Size) -> Stretch {
   require index <= day.peeks.size
   claim result.index == index
@@ -69,13 +55,12 @@ fn stretch_of(planner: Planner, day: Day, index: Size) -> Stretch {
   start = position_after(day, index)
   is_last = index == day.peeks.size
   to = if is_last { day.level.closes } else { day.peeks[index].at }
-  plan = planner.plan(start.tick, start.outcome, start.peeks_left)
-  wait = planner.wait(start.tick, start.outcome, to)
+  plan = planner.plan(start)
+  wait = planner.wait(start, to)
   afterward = if is_last {
     0.0
   } else {
-    worths = luck.worths_at(planner, to, day.level.cats.size, start.peeks_left - 1)
-    expected(worths, wait.likelihoods)
+    expected(planner.worths_at(to, start.peeks_left - 1), wait.likelihoods)
   }
 
   Stretch {

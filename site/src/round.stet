@@ -4,7 +4,8 @@ import ./clock { Tick }
 import ./day { Day, Sighting }
 import ./level { Level }
 import ./luck { Luck, luck_per_point }
-import ./planner { Planner, outcome_of }
+import ./planner { Planner }
+import ./position { position_after }
 import ./review { Review }
 import ./scorecard { Benchmarks, Scorecard, Stars }
 
@@ -153,9 +154,7 @@ pub fn Round.peek(edit self, rolls: [Roll]) -> Bool {
 
 // When Erwin would peek next, as he'd have decided it at the latest peek.
 pub fn Round.erwins_next_peek(self) -> Tick? {
-  latest = @day.peeks.last() else return @planner.opening(@day.peeks_left()).peek_at
-  outcome = outcome_of(latest.sightings.map(sighting => sighting.found))
-  @planner.plan(latest.at, outcome, @day.peeks_left()).peek_at
+  @planner.plan(position_after(@day, @day.peeks.size)).peek_at
 }
 
 pub fn Round.scorecard(self) -> Scorecard {
