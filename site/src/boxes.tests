@@ -4,14 +4,13 @@ test "each cat's appointments are in order, apart, and within the day" {
   for level in all { expect_an_orderly_schedule(level) }
 }
 
-test "peeking well is worth at least a third of a box's points, or 291 of the last one's 900" {
-  level = all[each(0..all.size)]
-  gain = worth_of_peeking(level)
-  if level.title == herding_cats.title {
-    expect gain.is_near(291.0, 0.05)
-  } else {
-    expect gain > F64(level.most_points()) / 3.0
-  }
+test "in Boxes 1 to 5, peeking well is worth over a third of the points" {
+  level = all[each(0..5)]
+  expect worth_of_peeking(level) > F64(level.most_points()) / 3.0
+}
+
+test "in Box 6, peeking well is worth 291 of the 900 points" {
+  expect worth_of_peeking(all[5]).is_near(291.0, 0.05) and all[5].most_points() == 900
 }
 
 // Stars are saved by title, so a box that's renamed loses them, and two with one title share them.

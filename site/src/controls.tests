@@ -205,8 +205,8 @@ test "on a phone, the eyes for the largest allowance are in one row, with gaps b
   }
 }
 
-// The heights are what the controls took up at each width before they had a Skip button. Buttons
-// are larger on a touch screen.
+// The controls float over the page, so any more height would hide more of the cats and the waves.
+// These are the most that they may take at each width. Buttons are larger on a touch screen.
 fn expect_controls_to_fit(tab: BrowserTab, is_touch: Bool) {
   for (width, for_mouse, for_touch) in [
     (320, 115.0, 127.0),
@@ -228,7 +228,7 @@ fn expect_controls_to_fit(tab: BrowserTab, is_touch: Bool) {
   }
 }
 
-test "the count and every control are whole and apart, and are no taller than they were" {
+test "the count and every control are whole and apart, and keep within their height" {
   set_time_limit(120s)
   is_touch = each(false, true)
   tab = start_day(box: 6, speed: :fast, is_touch: is_touch)

@@ -144,7 +144,7 @@ test "for a player who isn't Erwin, the dice can move the odds earned more than 
   expect after_one_peek(at(12, minute: 20), :asleep) == (66, 65, 0)
 }
 
-test "the last box's benchmarks and stars go by Pepper's nap at 15:00" {
+test "in Box 6, never peeking earns 470 and Erwin 761, and the stars come between them" {
   benchmarks = Round(boxes.all[5]).benchmarks
   expect benchmarks == Benchmarks { idle: 470, erwin: 761 }
   expect benchmarks.star_marks() == [572, 660, 732]
