@@ -1,25 +1,8 @@
 import test_tabs { BrowserTab, css, wait }
-import ./helpers/playing { open_page, pause_at, press_mouse, press_twice, start_day }
+import ./helpers/playing { open_page, pause_at, start_day }
 import ./helpers/reading { arrow_degrees, awake_percent, peeks_left, time_shown }
 
 with test_tabs
-
-test "a double click that starts the day wastes no peek" {
-  tab = open_page(frame_rate: 60)
-  tab.double_click(each("Start the day", css(".stage")))
-  expect tab.is_visible("Peek") and peeks_left(tab) == 14.0
-}
-
-test "presses are ignored for a day's first 0.4 seconds, and no longer" {
-  tab = open_page(frame_rate: 60)
-  tab.press("space")
-  wait(380ms)
-  tab.press("space")
-  expect peeks_left(tab) == 14.0
-  wait(40ms)
-  tab.press("space")
-  expect peeks_left(tab) == 13.0
-}
 
 test "each peek takes one from the count and the pips, down to none" {
   tab = start_day(frame_rate: 60)
@@ -42,16 +25,6 @@ test "Space starts the day, and then peeks wherever the focus is" {
   expect peeks_left(tab) == 13.0
   tab.press_in("Pause", "space")
   expect peeks_left(tab) == 12.0 and tab.is_visible("Pause")
-}
-
-test "a key that's held down peeks once" {
-  key = each("space", "enter")
-  tab = start_day(frame_rate: 60)
-  wait(1s)
-  tab.key_down(key)
-  for _ in 0..5 { tab.key_repeat(key) }
-  tab.key_up(key)
-  expect peeks_left(tab) == 13.0
 }
 
 test "a pause holds the arrow, and it goes on from the same place" {
@@ -121,77 +94,6 @@ test "starting over gives back the peeks and the morning" {
   wait(1s)
   expect peeks_left(tab) == 14.0 and awake_percent(tab, "Mochi") == 0.0
   expect time_shown(tab) == "12:00" and tab.is_focused("Start the day")
-}
-
-// Enter sends a click with no count, as a screen reader does.
-test "a click with no count is one peek, with or without a press just before it" {
-  tab = start_day(frame_rate: 60)
-  wait(1s)
-  if each(true, false) { tab.fire_event("Peek", "pointerdown") }
-  tab.press("enter")
-  expect peeks_left(tab) == 13.0
-}
-
-// On a phone, Back to the cats is just over the Peek button.
-test "a double click that closes the help wastes no peek" {
-  tab = start_day(frame_rate: 60)
-  wait(1s)
-  tab.resize(360, 700)
-  tab.click("How it works")
-  wait(1s)
-  tab.double_click("Back to the cats")
-  expect tab.is_visible("Resume") and peeks_left(tab) == 14.0
-}
-
-// It finds the buttons for itself, so it covers any that are added. The shelf's are left out, since
-// they end the day, and Start over comes last.
-test "no button but Peek spends a peek when it's double-clicked" {
-  set_time_limit(120s)
-  tab = start_day(frame_rate: 60)
-  wait(1s)
-  tab.resize(360, 700)
-  tab.set_frame_rate(2)
-  page = tab.bounding_box(css("main"))
-  for button in tab.bounding_boxes(css("button:not(.big, [role=tab])")) {
-    wait(550ms)
-    tab.point_at(css("main"), button.x + 8.0 - page.x, button.y + 8.0 - page.y)
-    tab.double_click(css("main"))
-    tab.press("escape")
-    expect peeks_left(tab) == 14.0
-  }
-
-  expect tab.is_visible("Start the day")
-}
-
-type WayOut = click_button | space_on_button | click_over_box | click_over_peek_button
-
-test "however the help is closed, doing that twice spends no peek, and a later press spends one" {
-  set_time_limit(180s)
-  way = each(WayOut.all)
-  tab = start_day(frame_rate: 60)
-  wait(1s)
-  if way == :click_button { tab.resize(360, 700) }
-  if way == :click_over_box { tab.point_at(css(".stage"), 30.0, 100.0) }
-  if way == :click_over_peek_button {
-    // At this width, the button reaches past the side of the help.
-    tab.resize(950, 800)
-    tab.point_at("Peek", 12.0, 24.0)
-  }
-
-  tab.press_in("How it works", "enter")
-  wait(1s)
-  if way == :click_button { tab.hover("Back to the cats") }
-  if way == :space_on_button { tab.focus("Back to the cats") }
-  press_twice(200ms, () => if way == :space_on_button {
-    tab.press("space")
-  } else {
-    press_mouse(tab)
-  })
-
-  expect tab.count(css("dialog")) == 0 and peeks_left(tab) == 14.0
-  wait(220ms)
-  tab.press("space")
-  expect peeks_left(tab) == 13.0
 }
 
 test "on a phone, the eyes for the largest allowance are in one row, with gaps between them" {

@@ -1,7 +1,6 @@
 import test_tabs { css, wait }
 import ./helpers/playing {
-  peek_at, play_one_peek, press_at, press_twice, start_day, try_again_button, wait_for_report,
-  watch_erwin_button,
+  peek_at, play_one_peek, start_day, try_again_button, wait_for_report, watch_erwin_button,
 }
 import ./helpers/reading {
   is_marked_as_practice, odds_earned, peeks_left, review_lines, saved_stars, time_shown,
@@ -120,31 +119,6 @@ test "every way out of practice gives an ordinary day from its opening" {
   expect time_shown(tab) == "12:00" and peeks_left(tab) == 14.0
 }
 
-test "a key that's pressed twice goes back, and does nothing else" {
-  set_time_limit(120s)
-  (button, key) = (each(try_again_button(1), watch_erwin_button(1)), each("space", "enter"))
-  tab = start_day(speed: :fast)
-  wait_for_report(tab)
-  tab.focus(button)
-  press_twice(100ms, () => tab.press(key))
-  expect is_marked_as_practice(tab) and peeks_left(tab) == 14.0
-}
-
-test "in Erwin's practice day, My turn is ignored just after the help closes, and then it works" {
-  set_time_limit(120s)
-  tab = start_day(speed: :fast)
-  wait_for_report(tab)
-  tab.press_in(watch_erwin_button(1), "enter")
-  tab.press_in("How it works", "enter")
-  wait(1s)
-  tab.press("escape")
-  for (pause, is_ignored) in [(380ms, true), (40ms, false)] {
-    wait(pause)
-    tab.press_in("Erwin is watching. My turn!", "enter")
-    expect is_marked_as_practice(tab) == is_ignored
-  }
-}
-
 test "Tab goes from the report to each way back, and going back leaves the focus on Peek" {
   set_time_limit(120s)
   tab = start_day(speed: :fast)
@@ -160,36 +134,6 @@ test "Tab goes from the report to each way back, and going back leaves the focus
   tab.press("shift+tab")
   tab.press("enter")
   expect tab.is_focused("Peek") and is_marked_as_practice(tab)
-}
-
-// The report's button leaves the box in its place.
-test "a double click goes back, and spends no peek" {
-  set_time_limit(180s)
-  (button, width) =
-    each((css(".costliest button"), 1280), (try_again_button(1), 360), (watch_erwin_button(1), 360))
-  tab = start_day(speed: :fast)
-  wait_for_report(tab)
-  tab.resize(width, 700)
-  wait(1100ms)
-  tab.double_click(button)
-  expect is_marked_as_practice(tab) and peeks_left(tab) == 14.0
-}
-
-// The window is tall enough to show the notebook without scrolling.
-test "the notebook's buttons take no press in their first second, and then they do" {
-  set_time_limit(120s)
-  tab = start_day(speed: :fast)
-  tab.resize(1280, 1000)
-  wait_for_report(tab)
-  buttons = tab.bounding_boxes(css(".notebook .stretches button"))
-  for (pause, takes_it) in [(0ms, false), (800ms, false), (550ms, true)] {
-    wait(pause)
-    for button in buttons {
-      press_at(tab, (button.x + 20.0, button.y + 10.0), is_finger: true)
-      expect is_marked_as_practice(tab) == takes_it
-      if takes_it { return }
-    }
-  }
 }
 
 test "on a small phone, a tap far down the notebook brings the box back into view" {

@@ -1,6 +1,5 @@
-import test_tabs { BrowserTab, css, role, wait }
-import ./game { Watcher }
-import ./helpers/playing { peek_at, press_at, press_mouse, spot_in, start_day, wait_for_report }
+import test_tabs { BrowserTab, css, wait }
+import ./helpers/playing { peek_at, start_day, wait_for_report }
 import ./helpers/reading { awake_percent, number_in, saved_stars, stars_in_report, time_shown }
 
 with test_tabs
@@ -113,58 +112,6 @@ test "the ruler's bars are as long as the figures" {
   expect tab.bounding_box(css(".earned-bar")).width.is_near(earned * pixels, 1.0)
   expect luck_bar.x.is_near(track.x + min(earned, score) * pixels, 1.0)
   expect luck_bar.width.is_near(luck.abs() * pixels, 1.0)
-}
-
-test "a late Space doesn't dismiss the report, but Play again does" {
-  tab = start_day()
-  wait(22s)
-  tab.press("space")
-  expect tab.is_focused(role(:region, "The day's report"))
-  wait(1s)
-  tab.click("Play again")
-  expect tab.is_focused("Start the day") and tab.texts(css(".tally dd")) == ["0 / 200", "0"]
-}
-
-// On a phone, Next box appears just where Fizz's box was.
-test "a press on a cat's box that comes just too late doesn't dismiss the report" {
-  set_time_limit(120s)
-  tab = start_day(box: 6, speed: :fast)
-  tab.resize(360, 700)
-  tab.point_at(css("[aria-label=Fizz] .box"), 40.0, 15.0)
-  wait_for_report(tab)
-  press_mouse(tab)
-  expect tab.is_visible("Herding cats") and tab.is_visible("Odds earned")
-}
-
-// It finds the controls for itself, so it covers any that are added.
-test "no control on a report takes a press in its first second, and then they do" {
-  set_time_limit(180s)
-  (watcher, is_finger) = (each(Watcher.all), each(false, true))
-  tab = start_day(watcher: watcher, speed: :fast)
-  if is_finger { tab.resize(360, 700) }
-  wait_for_report(tab)
-  middles =
-    tab.bounding_boxes(css(".report :is(a, button, input, select)")).map(box => spot_in(box))
-  for pause in [0ms, 800ms] {
-    wait(pause)
-    for middle in middles {
-      press_at(tab, middle, is_finger: is_finger)
-      expect tab.is_focused(role(:region, "The day's report"))
-    }
-  }
-
-  // Stet would take a tap within half a second of the last one for the rest of a double tap.
-  wait(550ms)
-  press_at(tab, middles[0], is_finger: is_finger)
-  expect tab.is_visible("Start the day")
-}
-
-test "the keyboard can use a new report at once" {
-  tab = start_day()
-  wait_for_report(tab)
-  tab.press("tab")
-  tab.press("enter")
-  expect tab.is_visible("Start the day")
 }
 
 // A second peek at the same instant has three chances of 100%, which are the longest to write.

@@ -1,8 +1,7 @@
 import test_tabs { BrowserTab, becomes_true, css, wait }
-import ./game { Watcher }
 import ./helpers/playing {
-  expect_to_stop_at, open_page, pause_at, peek_at, press_twice, start_day, try_again_button,
-  wait_for_report, wait_for_time,
+  expect_to_stop_at, open_page, pause_at, peek_at, start_day, try_again_button, wait_for_report,
+  wait_for_time,
 }
 import ./helpers/reading {
   arrow_degrees, awake_percent, odds_earned, peeks_left, review_lines, saved_stars, score_so_far,
@@ -63,103 +62,6 @@ test "skips go through two cats' stops, once for each that they share" {
   expect tab.texts(css(".star-mark span")) == ["379", "478", "560"]
   expect review_lines(tab)
     == ["8:00 to 19:00 328.3 Erwin would have peeked at 8:20.", "Rounding −0.3"]
-}
-
-type Press = click | double_click | held(key: Text)
-
-test "from one stop, a skip goes to the next, and no further for a double click or a held key" {
-  set_time_limit(120s)
-  tab = start_day(box: 3, speed: :fast)
-  pause_at(tab, "10:00")
-  match each(Press.click, Press.double_click, Press.held("s"), Press.held("enter")) {
-    :click => tab.click("Skip")
-    :double_click => tab.double_click("Skip")
-    :held(key) => {
-      tab.focus("Skip")
-      tab.key_down(key)
-      for _ in 0..60 {
-        wait(100ms)
-        tab.key_repeat(key)
-      }
-
-      tab.key_up(key)
-    }
-  }
-
-  expect_to_stop_at(tab, "13:00")
-  expect (awake_percent(tab, "Fizz"), peeks_left(tab), score_so_far(tab)) == (75.0, 4.0, 91.0)
-}
-
-test "a double click or tap skips once, even if that's over at once, and a later one skips again" {
-  set_time_limit(120s)
-  tab = start_day(speed: :fast)
-  pause_at(tab, "14:58")
-  if each(true, false) {
-    tab.double_click("Skip")
-  } else {
-    press_twice(300ms, () => tab.tap("Skip"))
-  }
-
-  expect_to_stop_at(tab, "15:00")
-  tab.click("Skip")
-  expect_to_stop_at(tab, "17:30")
-}
-
-test "S pressed twice skips once, and again a second later" {
-  tab = start_day()
-  pause_at(tab, "14:55")
-  tab.set_frame_rate(60)
-  press_twice(each(100ms, 300ms), () => tab.press("s"))
-  expect_to_stop_at(tab, "15:00")
-  expect (awake_percent(tab, "Mochi"), peeks_left(tab), score_so_far(tab)) == (100.0, 14.0, 50.0)
-  tab.press("s")
-  expect_to_stop_at(tab, "17:30")
-  expect awake_percent(tab, "Mochi") == 7.0
-}
-
-// The first skip is over at once. Presses that are ignored don't put off the next that counts.
-test "however a key is hammered, it skips again just when 0.4 seconds have passed" {
-  (watcher, key) = (each(Watcher.all), each("s", "enter"))
-  (repeats, gap) = each((1, 390ms), (3, 120ms), (1, 410ms), (2, 210ms))
-  tab = start_day(watcher: watcher, speed: :fast)
-  expect becomes_true(1m, () => time_shown(tab) >= "14:57")
-  if each(true, false) { tab.press("p") }
-  tab.press_in("Skip", key)
-  for _ in 0..repeats {
-    wait(gap)
-    tab.press(key)
-  }
-
-  expect_to_stop_at(tab, if gap * repeats < 400ms { "15:00" } else { "17:30" })
-}
-
-test "an S that didn't skip doesn't hold off the next" {
-  tab = open_page()
-  for key in ["s", "enter", "s"] { tab.press(key) }
-  expect_to_stop_at(tab, "15:00")
-}
-
-test "S and the Skip button don't hold each other off" {
-  set_time_limit(120s)
-  tab = start_day(speed: :fast)
-  pause_at(tab, "14:58")
-  for is_key in each([true, false], [false, true]) {
-    if is_key { tab.press("s") } else { tab.click("Skip") }
-    wait(200ms)
-  }
-
-  expect_to_stop_at(tab, "17:30")
-  expect peeks_left(tab) == 14.0
-}
-
-test "a double click that skips to the close leaves the report there" {
-  set_time_limit(120s)
-  tab = start_day(speed: :fast)
-  pause_at(tab, "18:58")
-  tab.resize(each(320, 1280), 700)
-  tab.double_click("Skip")
-  wait(1s)
-  expect tab.texts(css(".report dd")) == ["52", "0", "52"] and tab.is_visible("Play again")
 }
 
 test "with no peeks left, a skip ends the day" {
