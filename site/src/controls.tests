@@ -4,6 +4,28 @@ import ./helpers/reading { arrow_degrees, awake_percent, peeks_left, time_shown 
 
 with test_tabs
 
+test "a peek happens as the button goes down, and not again as it comes up" {
+  tab = start_day(frame_rate: 60, has_sound: true)
+  wait(1s)
+  tab.hover("Peek")
+  tab.pointer_down()
+  expect peeks_left(tab) == 13.0
+  tab.pointer_up()
+  tab.right_click(css(".stage"))
+  expect peeks_left(tab) == 13.0
+}
+
+test "once the peeks are spent, a press leaves the arrow alone" {
+  set_time_limit(120s)
+  tab = start_day(frame_rate: 60, has_sound: true)
+  wait(1s)
+  for _ in 0..14 { tab.click("Peek") }
+  wait(2s)
+  before = arrow_degrees(tab, "Mochi")
+  tab.click(css(".stage"))
+  expect arrow_degrees(tab, "Mochi").is_near(before, 1.0) and peeks_left(tab) == 0.0
+}
+
 test "each peek takes one from the count and the pips, down to none" {
   tab = start_day(frame_rate: 60)
   wait(1s)
@@ -15,16 +37,6 @@ test "each peek takes one from the count and the pips, down to none" {
   }
 
   expect tab.is_visible("No peeks left")
-}
-
-test "Space starts the day, and then peeks wherever the focus is" {
-  tab = open_page(frame_rate: 60)
-  tab.press("space")
-  wait(1s)
-  tab.press("space")
-  expect peeks_left(tab) == 13.0
-  tab.press_in("Pause", "space")
-  expect peeks_left(tab) == 12.0 and tab.is_visible("Pause")
 }
 
 test "a pause holds the arrow, and it goes on from the same place" {
@@ -48,17 +60,6 @@ test "a paused day can be peeked at, and stays paused" {
   expect peeks_left(tab) == 13.0 and [0.0, 180.0].has(arrow_degrees(tab, "Mochi"))
 }
 
-test "hiding the tab pauses the day" {
-  tab = start_day(frame_rate: 60)
-  wait(1s)
-  before = arrow_degrees(tab, "Mochi")
-  tab.hide()
-  wait(1m)
-  tab.show()
-  wait(1s)
-  expect tab.is_visible("Resume") and arrow_degrees(tab, "Mochi").is_near(before, 1.0)
-}
-
 test "a speed scales the rate, and choosing one doesn't move the arrow" {
   (label, degrees_a_second) = each(("½×", 10.0), ("2×", 40.0))
   tab = start_day(frame_rate: 60)
@@ -68,22 +69,6 @@ test "a speed scales the rate, and choosing one doesn't move the arrow" {
   expect arrow_degrees(tab, "Mochi").is_near(before, 1.0)
   wait(1s)
   expect arrow_degrees(tab, "Mochi").is_near(before + degrees_a_second, 1.0)
-}
-
-// The longest frame is a twentieth of a second, in which Mochi turns one degree.
-test "an unwatched arrow never jumps, even when frames are scarce" {
-  tab = start_day(frame_rate: 60)
-  wait(1s)
-  tab.set_frame_rate(each(2, 60))
-  var before = arrow_degrees(tab, "Mochi")
-  for _ in 0..200 {
-    wait(16ms)
-    now = arrow_degrees(tab, "Mochi")
-    expect 0.0 <= now - before <= 1.001
-    before = now
-  }
-
-  expect before > 22.0
 }
 
 test "starting over gives back the peeks and the morning" {

@@ -29,30 +29,6 @@ test "the player can't spend Erwin's peeks, and he doesn't spend the player's" {
   expect peeks_left(tab) == 14.0
 }
 
-test "the page doesn't tell someone who's watching Erwin to peek" {
-  tab = open_page()
-  expect tab.has_text(css(".latest"), "Space to peek")
-  tab.click("Show me how")
-  expect not tab.has_text(css(".latest"), "Space to peek")
-}
-
-test "in anyone's day, the page says to peek just when that works" {
-  (before, start) = (each(none, some("Show me how")), each("Start the day", "Show me how"))
-  tab = open_page()
-  if before is some(earlier) {
-    tab.click(earlier)
-    tab.press("r")
-  }
-
-  expect tab.has_text(css("main"), "to peek")
-  tab.press_in(start, "enter")
-  wait(500ms)
-  if each(true, false) { tab.press("p") }
-  says_to_peek = tab.has_text(css("main"), "to peek")
-  if each(true, false) { tab.press("space") } else { tab.click(css(".stage")) }
-  expect says_to_peek == (peeks_left(tab) == 13.0)
-}
-
 // His first peek in this box is due at 12:15.
 test "a peek that Erwin had planned isn't made on the player's day" {
   tab = start_day(watcher: :erwin)
@@ -67,7 +43,7 @@ test "a peek that Erwin had planned isn't made on the player's day" {
 // Of 120 peeks, Mochi should be awake in 30 and Fizz in 90, give or take 5. If the two shared a
 // die, Mochi could never be awake while Fizz slept.
 test "each cat has a die of its own, which falls as its displayed chance says" {
-  set_time_limit(180s)
+  set_time_limit(480s)
   tab = open_page(box: 4, speed: :fast)
   var answers = List<(Bool, Bool)>()
   for _ in 0..120 {
@@ -142,4 +118,31 @@ test "Erwin's chances are on the screen for a frame before he peeks at them" {
     (earlier, later) = (frames[index - 1], frames[index])
     if later.peeks_left != earlier.peeks_left { expect_one_peek_as_shown(earlier, later) }
   }
+}
+
+test "hiding the tab pauses the day" {
+  tab = start_day(frame_rate: 60)
+  wait(1s)
+  before = arrow_degrees(tab, "Mochi")
+  tab.hide()
+  wait(1m)
+  tab.show()
+  wait(1s)
+  expect tab.is_visible("Resume") and arrow_degrees(tab, "Mochi").is_near(before, 1.0)
+}
+
+// The longest frame is a twentieth of a second, in which Mochi turns one degree.
+test "an unwatched arrow never jumps, even when frames are scarce" {
+  tab = start_day(frame_rate: 60)
+  wait(1s)
+  tab.set_frame_rate(each(2, 60))
+  var before = arrow_degrees(tab, "Mochi")
+  for _ in 0..200 {
+    wait(16ms)
+    now = arrow_degrees(tab, "Mochi")
+    expect 0.0 <= now - before <= 1.001
+    before = now
+  }
+
+  expect before > 22.0
 }

@@ -135,19 +135,3 @@ test "Tab goes from the report to each way back, and going back leaves the focus
   tab.press("enter")
   expect tab.is_focused("Peek") and is_marked_as_practice(tab)
 }
-
-test "on a small phone, a tap far down the notebook brings the box back into view" {
-  set_time_limit(120s)
-  tab = start_day(box: 6, speed: :fast)
-  wait(1s)
-  for _ in 0..5 { tab.press("space") }
-  tab.resize(320, 480)
-  wait_for_report(tab)
-  wait(1100ms)
-  expect not tab.overflows_horizontally(css("html, .stretches"))
-  tab.tap(each(try_again_button(6), watch_erwin_button(6)))
-  wait(100ms)
-  (stage, controls) = (tab.bounding_box(css(".stage")), tab.bounding_box(css(".controls")))
-  expect stage.y >= -1.0 and stage.y + stage.height <= controls.y + 1.0
-  expect is_marked_as_practice(tab)
-}

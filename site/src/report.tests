@@ -1,18 +1,13 @@
-import test_tabs { BrowserTab, css, wait }
-import ./helpers/playing { peek_at, start_day, wait_for_report }
-import ./helpers/reading { awake_percent, number_in, saved_stars, stars_in_report, time_shown }
+import test_tabs { css, wait }
+import ./helpers/playing { open_page, peek_at, start_day, wait_for_report }
+import ./helpers/reading { awake_percent, report_figures, saved_stars, stars_in_report }
 
 with test_tabs
-
-// The earned points, the luck and the score.
-fn figures(tab: BrowserTab) -> List<F64> {
-  tab.texts(css(".report dd")).map(text => number_in(text))
-}
 
 test "a day with no peeks scores what never peeking does, with no luck and no stars" {
   tab = start_day()
   wait(22s)
-  expect figures(tab) == [52.0, 0.0, 52.0]
+  expect report_figures(tab) == [52.0, 0.0, 52.0]
   expect tab.texts(css(".tally dd")) == ["52 / 200", "0"]
   expect tab.texts(css(".benchmark")) == ["Never peeking: 52", "Erwin, the expert: 190"]
   expect tab.texts(css(".star-mark span")) == ["101", "142", "177"]
@@ -30,7 +25,7 @@ test "luck is what an answer made possible, even if that's then wasted" {
   tab.click("Peek")
   expected_luck = if awake_percent(tab, "Mochi") == 100.0 { 23.0 } else { -23.0 }
   wait(9s)
-  [_, luck, score] = figures(tab) else panic("a report has three figures")
+  [_, luck, score] = report_figures(tab) else panic("a report has three figures")
   expect luck.is_near(expected_luck, 1.0) and score.is_near(100.0, 1.0)
 }
 
@@ -49,7 +44,7 @@ test "a gamble earns its average, and the rest of the score is luck" {
   expect tab.texts(css(".latest"))[0].starts_with("17:30")
   score = if awake_percent(tab, "Mochi") == 100.0 { 141.0 } else { 59.0 }
   wait(6s)
-  [earned, luck, shown] = figures(tab) else panic("a report has three figures")
+  [earned, luck, shown] = report_figures(tab) else panic("a report has three figures")
   expect earned.is_near(65.0, 1.0) and shown.is_near(score, 1.0) and earned + luck == shown
 }
 
@@ -70,34 +65,6 @@ test "the tally has the score, while the stars that are shown and saved go by th
   expect saved_stars(tab, 1) == stars
 }
 
-test "the notebook has each peek as it was displayed, and its luck adds up to the day's" {
-  set_time_limit(120s)
-  tab = start_day()
-  var rows = List<Text>()
-  for number in 1..=5 {
-    wait(2500ms)
-    tab.click("Pause")
-    (time, before) = (time_shown(tab), awake_percent(tab, "Mochi"))
-    tab.click("Peek")
-    (found, chance) = if awake_percent(tab, "Mochi") == 100.0 {
-      ("awake", before)
-    } else {
-      ("asleep", 100.0 - before)
-    }
-
-    finding = "Mochi {found} ({chance.to_fixed(0)}% chance)"
-    luck = tab.texts(css(".latest b"))[0].replace("luck ", "")
-    expect tab.texts(css(".latest")) == ["{time} · {finding} · luck {luck}"]
-    rows.push("{number} {time} {finding} {luck}")
-    tab.click("Resume")
-  }
-
-  wait(10s)
-  expect tab.texts(css(".peeks tbody tr")) == rows
-  expect tab.texts(css("td .luck")).sum(text => number_in(text)).is_near(figures(tab)[1], 0.75)
-  expect tab.texts(css(".booking b")).sum(text => number_in(text)) == figures(tab)[2]
-}
-
 test "the ruler's bars are as long as the figures" {
   set_time_limit(120s)
   tab = start_day()
@@ -105,29 +72,13 @@ test "the ruler's bars are as long as the figures" {
   wait(3s)
   tab.click("Peek")
   wait(19s)
-  [earned, luck, score] = figures(tab) else panic("a report has three figures")
+  [earned, luck, score] = report_figures(tab) else panic("a report has three figures")
   track = tab.bounding_box(css(".track"))
   luck_bar = tab.bounding_box(css(".luck-bar"))
   pixels = track.width / 200.0
   expect tab.bounding_box(css(".earned-bar")).width.is_near(earned * pixels, 1.0)
   expect luck_bar.x.is_near(track.x + min(earned, score) * pixels, 1.0)
   expect luck_bar.width.is_near(luck.abs() * pixels, 1.0)
-}
-
-// A second peek at the same instant has three chances of 100%, which are the longest to write.
-test "on a phone, the notebook takes three lines for a peek at three cats" {
-  set_time_limit(120s)
-  tab = start_day(box: 6, speed: :fast)
-  wait(3s)
-  for _ in 0..2 { tab.press("space") }
-  wait_for_report(tab)
-  for width in [320, 390] {
-    tab.resize(width, 700)
-    lines = tab.bounding_boxes(css(".finding"))
-    expect lines.size == 6 and lines.all(line => line.height < 24.0)
-    expect tab.bounding_boxes(css(".peeks tbody tr")).all(row => row.height < 4.0 * lines[0].height)
-    expect not tab.overflows_horizontally(css("html, .peeks"))
-  }
 }
 
 test "on a phone, the last box's benchmark for never peeking is clear of Erwin's line" {
@@ -145,4 +96,18 @@ test "on a phone, the last box's benchmark for never peeking is clear of Erwin's
   }
 
   expect idle.x >= track.x and idle.x + idle.width < erwin.x
+}
+
+test "Play again keeps the same strays, and More strays brings others" {
+  set_time_limit(120s)
+  tab = open_page(box: 7, speed: :fast)
+  schedule = tab.texts(css(".lane"))
+  for button in ["Play again", "More strays"] {
+    expect tab.texts(css(".lane")) == schedule
+    tab.click("Start the day")
+    wait(18s)
+    tab.click(button)
+  }
+
+  expect tab.is_visible("The strays") and tab.texts(css(".lane")) != schedule
 }

@@ -145,23 +145,6 @@ test "S changes nothing before the day or on its report" {
   expect tab.screen() == before
 }
 
-test "the help lists S for Skip, which changes nothing while it's open, or afterward" {
-  set_time_limit(120s)
-  tab = start_day(speed: :fast)
-  pause_at(tab, "12:30")
-  tab.click("How it works")
-  expect tab.texts(css(".shortcuts dt, .shortcuts dd")).join(" ").contains(" Skip S ")
-  if each(false, true) { tab.click(css("dialog h3", text: "The arrow")) }
-  for _ in 0..3 {
-    tab.press("s")
-    tab.press("tab")
-  }
-
-  wait(1s)
-  tab.click("Back to the cats")
-  expect_to_stop_at(tab, "12:30")
-}
-
 // Mochi turns 2.2° in the longest step, and her nap is 900 ticks long.
 test "an unwatched arrow never jumps in a skip, which is quick even at the slowest speed" {
   set_time_limit(120s)

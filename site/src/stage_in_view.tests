@@ -2,7 +2,7 @@ import test_tabs { BrowserTab, css, wait }
 import ./helpers/playing {
   open_page, peek_at, start_day, try_again_button, wait_for_report, watch_erwin_button,
 }
-import ./helpers/reading { scrolled }
+import ./helpers/reading { is_marked_as_practice, scrolled }
 
 with test_tabs
 
@@ -114,4 +114,20 @@ test "starting a day scrolls just from 560 to 1100 px wide, and going back does 
   tab.press_in(try_again_button(1), "enter")
   stage = tab.bounding_box(css(".stage"))
   expect stage.y >= -1.0 and stage.y + stage.height <= 401.0
+}
+
+test "on a small phone, a tap far down the notebook brings the box back into view" {
+  set_time_limit(120s)
+  tab = start_day(box: 6, speed: :fast)
+  wait(1s)
+  for _ in 0..5 { tab.press("space") }
+  tab.resize(320, 480)
+  wait_for_report(tab)
+  wait(1100ms)
+  expect not tab.overflows_horizontally(css("html, .stretches"))
+  tab.tap(each(try_again_button(6), watch_erwin_button(6)))
+  wait(100ms)
+  (stage, controls) = (tab.bounding_box(css(".stage")), tab.bounding_box(css(".controls")))
+  expect stage.y >= -1.0 and stage.y + stage.height <= controls.y + 1.0
+  expect is_marked_as_practice(tab)
 }

@@ -52,3 +52,8 @@ pub fn review_lines(tab: BrowserTab) -> List<Text> {
 
 // How many pixels the page is scrolled down.
 pub fn scrolled(tab: BrowserTab) -> F64 { -tab.bounding_box(css("html")).y }
+
+// The odds earned, the luck and the score.
+pub fn report_figures(tab: BrowserTab) -> List<F64> {
+  tab.texts(css(".report dd")).map(text => number_in(text))
+}
