@@ -1,5 +1,5 @@
 import test_tabs { css, wait }
-import ./helpers/playing { open_page, peek_at, start_day, wait_for_report }
+import ./helpers/playing { open_page, peek_at, start_day }
 import ./helpers/reading { awake_percent, report_figures, saved_stars, stars_in_report }
 
 with test_tabs
@@ -79,23 +79,6 @@ test "the ruler's bars are as long as the figures" {
   expect tab.bounding_box(css(".earned-bar")).width.is_near(earned * pixels, 1.0)
   expect luck_bar.x.is_near(track.x + min(earned, score) * pixels, 1.0)
   expect luck_bar.width.is_near(luck.abs() * pixels, 1.0)
-}
-
-test "on a phone, the last box's benchmark for never peeking is clear of Erwin's line" {
-  set_time_limit(120s)
-  tab = start_day(box: 6, speed: :fast)
-  wait_for_report(tab)
-  tab.resize(360, 700)
-  expect tab.texts(css(".benchmark")) == ["Never peeking: 470", "Erwin, the expert: 761"]
-  (idle, erwin) = (tab.bounding_box(css(".idle span")), tab.bounding_box(css(".erwin-line")))
-  track = tab.bounding_box(css(".track"))
-  for (line, points) in [
-    (".idle-line", 470.0), (".erwin-line", 761.0), (".notch:first-child", 572.0),
-  ] {
-    expect tab.bounding_box(css(line)).x.is_near(track.x + track.width * points / 900.0, 1.0)
-  }
-
-  expect idle.x >= track.x and idle.x + idle.width < erwin.x
 }
 
 test "Play again keeps the same strays, and More strays brings others" {

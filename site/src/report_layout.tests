@@ -28,7 +28,7 @@ fn along(tab: BrowserTab, points: F64) -> F64 {
   track.x + track.width * points / most
 }
 
-test "on a phone, the star marks are apart, and Erwin's line misses the other benchmark"
+test "on a phone, the ruler's lines are at their points, and its marks and labels are apart"
     with Seeds = FixedSeed { seed: 90 } {
   set_time_limit(120s)
   (box, marks, idle, erwin) =
@@ -42,7 +42,14 @@ test "on a phone, the star marks are apart, and Erwin's line misses the other be
     [first, second, third] = tab.bounding_boxes(css(".star-mark")) else panic("there are three")
     expect are_clear(first, second) and are_clear(second, third)
     label = tab.bounding_box(css(".idle span"))
-    expect label.x + label.width + 4.0 <= along(tab, F64(erwin))
+    expect label.x >= along(tab, 0.0) and label.x + label.width + 4.0 <= along(tab, F64(erwin))
+    for (line, points) in [
+      (".idle-line", F64(idle)),
+      (".erwin-line", F64(erwin)),
+      (".notch:first-child", number_in(marks)),
+    ] {
+      expect tab.bounding_box(css(line)).x.is_near(along(tab, points), 1.0)
+    }
   }
 }
 
