@@ -385,14 +385,16 @@ test "a late Space doesn't dismiss the report, but Play again does" {
   expect tab.is_focused("Start the day") and tab.texts(css(".tally dd")) == ["0 / 200", "0"]
 }
 
-// On a phone, Next box appears just where Fizz's box was.
-test "a press on a cat's box that comes just too late doesn't dismiss the report" {
+// On a phone, Next box appears just where Fizz was.
+test "a press on a cat that comes just too late doesn't dismiss the report" {
   set_time_limit(120s)
   tab = start_day(box: 6, speed: :fast)
   tab.resize(360, 700)
-  tab.point_at(css("[aria-label=Fizz] .box"), 40.0, 15.0)
+  fizz = tab.bounding_box(css("[aria-label=Fizz]"))
   wait_for_report(tab)
-  press_mouse(tab)
+  next_box = tab.bounding_box("Next box")
+  expect next_box.overlaps(fizz)
+  press_at(tab, spot_in(next_box))
   expect tab.is_visible("Herding cats") and tab.is_visible("Odds earned")
 }
 
